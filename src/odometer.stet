@@ -1,0 +1,82 @@
+// Turns a car's odometer readings into the distance that it has driven, across replacements.
+import time { Date }
+import ./units { Km }
+
+// What the odometer showed on a day. If it was replaced that day, `km` is the last reading of the
+// old one, and `new_odometer_km` is the first reading of the new one.
+pub data Reading { date: Date, km: Km, new_odometer_km: Km? = none }
+
+// The distance that a car had driven under its contract by a date.
+pub data Milestone { date: Date, driven_km: Int }
+
+pub type Problem = before_start(Date) | runs_backward(Date) | unclear_replacement(Date)
+
+pub Problem is Shown {
+  fn text(self) -> Text {
+    match self {
+      :before_start(date) => "the reading of {date} is from before the contract's start"
+      :runs_backward(date) => "the odometer runs backward on {date}, with no replacement recorded"
+      :unclear_replacement(date) => "the replacement on {date} has to be that day's only reading"
+    }
+  }
+}
+
+// What the odometer that was in the car showed just before the reading at this index.
+spec fn shown_before(start_km: Int, readings: [Reading], at: Int) -> Int {
+  previous = readings.get(at - 1) else return start_km
+  previous.new_odometer_km else previous.km
+}
+
+// Returns a milestone for each reading, oldest first. The readings may come in any order.
+pub fn milestones(start: Date, start_km: Km, readings: [Reading]) -> List<Milestone> {
+  // No reading is dropped, and the distance driven never falls.
+  claim if succeeds { result.size == readings.size }
+  claim if succeeds {
+    every i in 1..result.size { result[i - 1].driven_km <= result[i].driven_km }
+  }
+
+  in_order = readings.sorted_by(reading => (reading.date, reading.km))
+  check_dates(start, in_order)
+  add_up(start_km, in_order)
+}
+
+fn check_dates(start: Date, in_order: [Reading]) {
+  if in_order.first() is some(first) and first.date < start {
+    fail Problem.before_start(first.date)
+  }
+
+  // Another reading on the day of a replacement could be of either odometer, and a wrong guess
+  // would count the old one's whole distance twice.
+  for at in 1..in_order.size {
+    earlier = in_order[at - 1]
+    later = in_order[at]
+    has_replacement = earlier.new_odometer_km is not none or later.new_odometer_km is not none
+    if earlier.date == later.date and has_replacement {
+      fail Problem.unclear_replacement(later.date)
+    }
+  }
+}
+
+fn add_up(start_km: Km, readings: [Reading]) -> List<Milestone> {
+  claim fails == any i in 0..readings.size { readings[i].km < shown_before(start_km, readings, i) }
+  claim if succeeds { result.size == readings.size }
+
+  // Each reading adds just what its own odometer has counted since the one before.
+  claim if succeeds {
+    every i in 0..readings.size {
+      result[i].date == readings[i].date
+        and result[i].driven_km - (result.get(i - 1)?.driven_km else 0)
+          == readings[i].km - shown_before(start_km, readings, i)
+    }
+  }
+
+  var passed = List<Milestone>(), shown_km = start_km, driven_km = 0
+  for reading in readings {
+    if reading.km < shown_km { fail Problem.runs_backward(reading.date) }
+    driven_km += reading.km - shown_km
+    shown_km = reading.new_odometer_km else reading.km
+    passed.push(Milestone { date: reading.date, driven_km })
+  }
+
+  passed
+}

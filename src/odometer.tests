@@ -1,0 +1,65 @@
+import ./helpers { day, days_after }
+
+fn driven(start_km: Km, readings: [Reading]) -> List<Int> {
+  milestones(day("2025-01-01"), start_km, readings).map(milestone => milestone.driven_km)
+}
+
+test "distance counts from the odometer at the start, in order of date" {
+  expect driven(500, []) == []
+  expect driven(500, [
+    Reading { date: day("2025-03-01"), km: 9700 },
+    Reading { date: day("2025-03-01"), km: 9500 },
+    Reading { date: day("2025-02-01"), km: 4500 },
+  ]) == [4000, 9000, 9200]
+}
+
+test "a replacement neither erases nor adds distance, whatever the new odometer shows" {
+  fitted_km = each(0, 30_000, 200_000)
+  expect driven(0, [
+    Reading { date: day("2025-06-01"), km: 30_000, new_odometer_km: fitted_km },
+    Reading { date: day("2025-07-01"), km: fitted_km + 5000 },
+  ]) == [30_000, 35_000]
+}
+
+test "an odometer that runs backward is refused" {
+  first = Reading { date: day("2025-02-01"), km: 4000 }
+  second = Reading { date: day("2025-03-01"), km: 3999 }
+  expect driven(0, [first, second]) fails :runs_backward(_)
+  expect driven(4001, [first]) fails :runs_backward(_)
+}
+
+test "a reading from before the start is refused" {
+  expect driven(0, [Reading { date: day("2024-12-31"), km: 10 }]) fails :before_start(_)
+  expect driven(0, [Reading { date: day("2025-01-01"), km: 10 }]) == [10]
+}
+
+test "a replacement that is entered twice, or shares its day, is refused" {
+  date = day("2025-06-01")
+  replacement = Reading { date, km: 30_000, new_odometer_km: 0 }
+  other = each(replacement, Reading { date, km: 30_000 }, Reading { date, km: 20 })
+  expect driven(0, [replacement, other]) fails :unclear_replacement(_)
+}
+
+data Leg { km: u16, then_fitted_km: u16? }
+
+test "the distance is the sum of the legs, however often the odometer is replaced" (
+  start_km: u16,
+  legs: List<Leg>,
+) {
+  var readings = List<Reading>(), expected = List<Int>(), dial = Int(start_km), total = 0
+  for at, leg in legs {
+    dial += leg.km
+    total += leg.km
+    var reading = Reading { date: days_after(day("2025-01-01"), at), km: dial }
+    if leg.then_fitted_km is some(km) {
+      dial = km
+      reading.new_odometer_km = dial
+    }
+
+    readings.push(reading)
+    expected.push(total)
+  }
+
+  expect driven(start_km, readings) == expected
+  expect driven(start_km, readings.reversed()) == expected
+}

@@ -1,0 +1,28 @@
+// The months that a contract runs for, and the days on which they're billed.
+import time { Date }
+
+pub type Months = Int where 1 <= it <= 1200
+pub type MonthsLeft = Int where 0 <= it <= 1200
+
+pub data Term { start: Date, months: Months }
+  where start.plus_months(months) is not none, "the term has to end by the year 9999"
+
+// The first day that the contract no longer covers.
+pub fn Term.end(self) -> Date {
+  @start.plus_months(@months) else panic("a term ends inside the calendar")
+}
+
+pub fn Term.days(self) -> Int { time.days_between(@start, @end()) }
+
+// How many monthly charges fall due after this date. Each month is billed in advance, on the day of
+// the month that the term started on, or on the last day of a month that's too short for that.
+pub fn Term.months_left(self, date: Date) -> MonthsLeft {
+  claim result <= @months
+
+  billing_day = min(@start.day, time.days_in_month(date.year, date.month))
+  earlier_months = @start.year_month().months_until(date.year_month())
+  billed = if date.day >= billing_day { earlier_months + 1 } else { earlier_months }
+
+  // Nothing is billed before the start, or after the last month.
+  @months - billed.clamp(0, @months)
+}

@@ -1,5 +1,7 @@
 import time { Date }
+import ./contract { Band, Contract }
 import ./plan { Job, Plan }
+import ./term { Term }
 
 pub fn day(text: Text) -> Date { Date.read(text) else panic("a test has a bad date") }
 
@@ -13,5 +15,19 @@ pub fn sedan() -> Plan {
     tires: Job { price: 400, every_km: 40_000 },
     excess_per_km: 0.05,
     unused_per_km: 0.02,
+  }
+}
+
+// A contract for 100,000 km in 730 days, which costs 7,200 in all.
+pub fn signed(car: Text, pool: Text? = none) -> Contract {
+  Contract {
+    car,
+    plan: "sedan",
+    pool,
+    term: Term { start: day("2025-01-01"), months: 24 },
+    distance_km: 100_000,
+    monthly_charge: 300,
+    band: Band { under_percent: 10, over_percent: 10 },
+    start_odometer_km: 0,
   }
 }

@@ -8,6 +8,7 @@ pub type SignedKm = Int where -max_km <= it <= max_km
 
 pub type Money = Decimal(2)
 pub type Price = Money where 0 <= it <= 1_000_000_000
+pub type SignedPrice = Money where -1_000_000_000 <= it <= 1_000_000_000
 
 pub type FineMoney = Decimal(4)
 pub type PricePerKm = FineMoney where 0 <= it <= 1_000_000

@@ -1,0 +1,146 @@
+// One car's contract: what was signed, how it has been rewritten since, and how to reprice it.
+import time { Date }
+import ./odometer { Reading }
+import ./plan { Adjustment, Plan }
+import ./term { MonthsLeft, Term }
+import ./units { Km, Money, Price, SignedKm, SignedPrice }
+
+pub type Hundredths = Decimal(2)
+pub type Percent = Hundredths where 0 <= it <= 1_000_000
+
+// How far a projection may be from the agreed distance. Both edges are inside the band.
+pub data Band { under_percent: Percent, over_percent: Percent }
+
+// `distance_km` and `monthly_charge` stay as they were signed. The last rewrite has today's.
+pub data Contract {
+  car: Text,
+  plan: Text,
+  pool: Text? = none,
+  term: Term,
+  distance_km: Km,
+  monthly_charge: Price,
+  band: Band,
+  start_odometer_km: Km,
+  readings: List<Reading> = [],
+  rewrites: List<Rewrite> = [],
+}
+
+pub data Rewrite {
+  date: Date,
+  distance_km: Km,
+  pooled_km: SignedKm,    // All that the car has received from its pool so far, less what it gave.
+  catch_up: SignedPrice,  // Billed once. It's a refund if it's negative.
+  monthly_charge: Price,
+  months_left: MonthsLeft,  // The months that hadn't been billed yet, and so take the new charge.
+}
+
+// A rewrite, with the figures that explain it. The prices are for the whole term.
+pub data Repricing { rewrite: Rewrite, adjustment: Adjustment, old_price: Money, new_price: Price }
+
+pub data PriceTooLarge {}
+
+pub fn Band.allows(self, agreed_km: Km, projected_km: Km) -> Bool {
+  claim result == is_in_band(self, agreed_km, projected_km)
+
+  // A contract that has just been rewritten is left alone.
+  claim if projected_km == agreed_km { result }
+
+  percent = if projected_km > agreed_km { @over_percent } else { @under_percent }
+  Hundredths((projected_km - agreed_km).abs() * 100) <= percent * agreed_km
+}
+
+pub spec fn is_in_band(band: Band, agreed_km: Int, km: Int) -> Bool {
+  agreed_km * (10_000 - band.under_percent.units)
+    <= km * 10_000
+    <= agreed_km * (10_000 + band.over_percent.units)
+}
+
+pub fn Contract.agreed_km(self) -> Km { @rewrites.last()?.distance_km else @distance_km }
+
+pub fn Contract.pooled_km(self) -> SignedKm { @rewrites.last()?.pooled_km else 0 }
+
+pub fn Contract.current_charge(self) -> Price {
+  @rewrites.last()?.monthly_charge else @monthly_charge
+}
+
+// What the whole term costs as things stand: every monthly charge and every catch-up.
+pub fn Contract.price(self) -> Money {
+  claim result.units == @cents_billed_in_all(@rewrites)
+
+  var total: Money = @monthly_charge * @term.months, charge = @monthly_charge
+  for at, rewrite in @rewrites {
+    invariant total.units == @cents_billed_in_all(@rewrites[..at])
+    invariant charge == (@rewrites[..at].last()?.monthly_charge else @monthly_charge)
+
+    total += rewrite.catch_up + (rewrite.monthly_charge - charge) * rewrite.months_left
+    charge = rewrite.monthly_charge
+  }
+
+  total
+}
+
+// What the garage bills from the start to the end of the term, if these are the rewrites.
+pub spec fn Contract.cents_billed_in_all(self, rewrites: [Rewrite]) -> Int {
+  last = rewrites.last() else return @monthly_charge.units * @term.months
+  earlier = rewrites[..rewrites.size - 1]
+  replaced_charge = earlier.last()?.monthly_charge else @monthly_charge
+  billed_before = @cents_billed_in_all(earlier) - replaced_charge.units * last.months_left
+  billed_before + last.catch_up.units + last.monthly_charge.units * last.months_left
+}
+
+// The excess that a rewrite to `km` would newly charge for, or if it's negative, the unused
+// distance that it would newly credit. Only this may be pooled, since the rest is settled, or just
+// undoes an earlier charge or credit.
+pub fn Contract.unsettled_km(self, km: Km) -> SignedKm {
+  claim min(km - @agreed_km(), 0) <= result <= max(km - @agreed_km(), 0)
+
+  covered_km = @distance_km + @pooled_km()
+  new_excess = km - max(@agreed_km(), covered_km)
+  new_unused = min(@agreed_km(), covered_km) - km
+  if new_excess > 0 { new_excess } else if new_unused > 0 { -new_unused } else { 0 }
+}
+
+// Prices the contract as if it had been for `km` from the start. `offset_km` is the part of
+// `unsettled_km(km)` that its pool offsets.
+pub fn Contract.reprice(self, plan: Plan, date: Date, km: Km, offset_km: SignedKm) -> Repricing {
+  claim if succeeds {
+    result.rewrite.date == date
+      and result.rewrite.distance_km == km
+      and result.rewrite.pooled_km == @pooled_km() + offset_km
+  }
+
+  // Earlier charges have no part in the new price, so nothing that they covered is in it twice.
+  claim if succeeds {
+    change = plan.adjustment(@term.months, @distance_km, km, result.rewrite.pooled_km)
+    result.new_price.units == max(@monthly_charge.units * @term.months + change.amount.units, 0)
+  }
+
+  // Past and future bills add up to the new price.
+  claim if succeeds {
+    @cents_billed_in_all(@rewrites + [result.rewrite]) == result.new_price.units
+  }
+
+  // A refund is never more than has been billed.
+  claim if succeeds {
+    -result.rewrite.catch_up.units
+      <= @cents_billed_in_all(@rewrites) - @current_charge().units * result.rewrite.months_left
+  }
+
+  pooled_km: SignedKm = @pooled_km() + offset_km
+  adjustment = plan.adjustment(@term.months, @distance_km, km, pooled_km)
+
+  // Credits at list prices can outweigh a discounted contract, which then costs nothing.
+  total = max(@monthly_charge * @term.months + adjustment.amount, 0)
+  new_price = Price.of(total) else fail PriceTooLarge {}
+
+  // The catch-up takes the cents that don't divide evenly among the months.
+  monthly_charge = new_price.div(@term.months, :down)
+  months_left = @term.months_left(date)
+  old_price = @price()
+  billed = old_price - @current_charge() * months_left
+  catch_up = SignedPrice.of(new_price - billed - monthly_charge * months_left)
+    else fail PriceTooLarge {}
+
+  rewrite = Rewrite { date, distance_km: km, pooled_km, catch_up, monthly_charge, months_left }
+  Repricing { rewrite, adjustment, old_price, new_price }
+}

@@ -1,7 +1,9 @@
 import time { Date }
 import ./contract { Band, Contract }
+import ./odometer { Reading }
 import ./plan { Job, Plan }
 import ./term { Term }
+import ./units { Km }
 
 pub fn day(text: Text) -> Date { Date.read(text) else panic("a test has a bad date") }
 
@@ -30,4 +32,9 @@ pub fn signed(car: Text, pool: Text? = none) -> Contract {
     band: Band { under_percent: 10, over_percent: 10 },
     start_odometer_km: 0,
   }
+}
+
+// The same contract with a reading on 2026-01-01, which is halfway, so it projects to twice `km`.
+pub fn halfway(car: Text, km: Km, pool: Text? = none) -> Contract {
+  Contract { ..signed(car, pool), readings: [Reading { date: day("2026-01-01"), km }] }
 }

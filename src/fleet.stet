@@ -1,0 +1,123 @@
+// The library's entry point, which reviews a whole fleet's contracts.
+import time { Date }
+import ./contract { Contract, Repricing, is_in_band }
+import ./odometer
+import ./plan { Plan }
+import ./pooling { Position }
+import ./projection
+import ./units { Km, SignedKm }
+
+pub data Fleet { plans: Map<Text, Plan>, contracts: List<Contract> }
+
+// What a review found for one contract.
+pub data Finding {
+  car: Text,
+  agreed_km: Km,          // The distance before this review.
+  projected_km: Km?,      // This is none if the car's history is too short.
+  repricing: Repricing?,  // This is none if the contract stays as it is.
+}
+
+// One bad contract stops the whole review, since its pool's other cars may depend on it.
+pub data BadContract { car: Text, problem: Problem }
+
+pub type Problem =
+  | unknown_plan(Text)
+  | bad_readings(odometer.Problem)
+  | projection_too_large
+  | price_too_large
+
+pub BadContract is Shown {
+  fn text(self) -> Text {
+    reason = match @problem {
+      :unknown_plan(name) => "there's no plan named {name}"
+      :bad_readings(problem) => problem.text()
+      :projection_too_large => "the projection is above 9,999,999 km"
+      :price_too_large => "the new price or the catch-up is above 1,000,000,000"
+    }
+
+    "car {@car}: {reason}"
+  }
+}
+
+// Works out what settling on this date would do. Returns a finding for each contract, in order.
+pub fn Fleet.review(self, date: Date) -> List<Finding> {
+  claim if succeeds { result.size == @contracts.size }
+  claim if succeeds {
+    every i in 0..result.size { follows_band(@contracts[i], result[i]) }
+  }
+
+  projections = @contracts.map(contract => @project(contract, date))
+  positions = List.filled_by(@contracts.size, at => position(@contracts[at], projections[at]))
+  offsets = pooling.offsets(positions)
+
+  var findings = List<Finding>()
+  for at, contract in @contracts {
+    findings.push(@finding(contract, date, projections[at], offsets[at].km))
+  }
+
+  findings
+}
+
+// A contract is rewritten just when its projection is outside its band, and then to that distance.
+pub spec fn follows_band(contract: Contract, finding: Finding) -> Bool {
+  if finding.projected_km is some(km) and not is_in_band(contract.band, contract.agreed_km(), km) {
+    finding.repricing is some(repricing) and repricing.rewrite.distance_km == km
+  } else {
+    finding.repricing is none
+  }
+}
+
+fn Fleet.plan_for(self, contract: Contract) -> Plan {
+  @plans.get(contract.plan) else fail bad(contract, :unknown_plan(contract.plan))
+}
+
+fn Fleet.project(self, contract: Contract, date: Date) -> Km? {
+  min_days = @plan_for(contract).min_history_days
+  milestones = odometer.milestones(
+    contract.term.start, contract.start_odometer_km, contract.readings,
+  ) catch problem {
+    fail bad(contract, :bad_readings(problem))
+  }
+
+  projected = try projection.project(contract.term, milestones, date, min_days)
+  km = Km.of(projected) else fail bad(contract, :projection_too_large)
+  km
+}
+
+// The distance to rewrite the contract to, if it's to be rewritten.
+fn new_distance(contract: Contract, projected_km: Km?) -> Km? {
+  km = try projected_km
+  if contract.band.allows(contract.agreed_km(), km) { none } else { km }
+}
+
+fn position(contract: Contract, projected_km: Km?) -> Position {
+  km = if new_distance(contract, projected_km) is some(new_km) {
+    contract.unsettled_km(new_km)
+  } else {
+    0
+  }
+
+  Position { pool: contract.pool, km }
+}
+
+fn Fleet.finding(
+  self,
+  contract: Contract,
+  date: Date,
+  projected_km: Km?,
+  offset_km: SignedKm,
+) -> Finding {
+  var repricing: Repricing? = none
+  if new_distance(contract, projected_km) is some(km) {
+    plan = @plan_for(contract)
+    repricing = contract.reprice(plan, date, km, offset_km) catch _ {
+      fail bad(contract, :price_too_large)
+    }
+  }
+
+  Finding { car: contract.car, agreed_km: contract.agreed_km(), projected_km, repricing }
+}
+
+fn bad(contract: Contract, take problem: Problem) -> BadContract {
+  BadContract { car: contract.car, problem }
+}

@@ -1,4 +1,4 @@
-// The library's entry point, which reviews a whole fleet's contracts.
+// The library's entry point, which reviews a whole fleet's contracts and settles the rewrites.
 import time { Date }
 import ./contract { Contract, Repricing, is_in_band }
 import ./odometer
@@ -52,7 +52,67 @@ pub fn Fleet.review(self, date: Date) -> List<Finding> {
 
   var findings = List<Finding>()
   for at, contract in @contracts {
-    findings.push(@finding(contract, date, projections[at], offsets[at].km))
+    invariant findings.size == at
+    invariant every i in 0..at { follows_band(@contracts[i], findings[i]) }
+    invariant every pool: Text {
+      range_list(0, at).sum(i => km_received(@contracts[i], findings[i], pool))
+        == pooling.total_km(offsets[..at], pool, true)
+          - pooling.total_km(offsets[..at], pool, false)
+    }
+
+    finding = @finding(contract, date, projections[at], offsets[at].km)
+    prove pooling.is_part_of(offsets[at], positions[at])
+    prove if finding.repricing is none { offsets[at].km == 0 }
+    prove every pool: Text {
+      km_received(contract, finding, pool)
+        == if offsets[at].pool == pool { offsets[at].km } else { 0 }
+    }
+
+    spec earlier = findings
+    findings.push(finding)
+    prove every pool: Text {
+      range_list(0, at).sum(i => km_received(@contracts[i], findings[i], pool))
+        == range_list(0, at).sum(i => km_received(@contracts[i], earlier[i], pool))
+    } by {
+      sum_same(
+        range_list(0, at),
+        i => km_received(@contracts[i], findings[i], pool),
+        i => km_received(@contracts[i], earlier[i], pool),
+      )
+    }
+  }
+
+  findings
+}
+
+// Reviews the fleet and records the rewrites, so that later reviews start from them.
+pub fn Fleet.settle(edit self, date: Date) -> List<Finding> {
+  spec before = old @contracts
+
+  claim if fails { identical(self, old self) }
+  claim if succeeds {
+    result == (old self).review(date) and @contracts.size == before.size
+  }
+
+  // Each contract gains the rewrite that was reported for it, and nothing else in it changes.
+  claim if succeeds {
+    every i in 0..before.size { is_recorded(before[i], result[i], @contracts[i]) }
+  }
+
+  // No pool gains or loses a kilometer.
+  claim every pool: Text { pool_balance(@contracts, pool) == pool_balance(before, pool) }
+
+  findings = @review(date)
+  for at, finding in findings {
+    invariant @contracts.size == before.size
+    invariant every i in 0..at { is_recorded(before[i], findings[i], @contracts[i]) }
+    invariant every i in at..before.size { @contracts[i] == before[i] }
+    invariant every pool: Text {
+      pool_balance(@contracts, pool) - pool_balance(before, pool)
+        == range_list(0, at).sum(i => km_received(before[i], findings[i], pool))
+    }
+
+    if finding.repricing is some(repricing) { @contracts[at].rewrites.push(repricing.rewrite) }
   }
 
   findings
@@ -65,6 +125,22 @@ pub spec fn follows_band(contract: Contract, finding: Finding) -> Bool {
   } else {
     finding.repricing is none
   }
+}
+
+pub spec fn km_received(contract: Contract, finding: Finding, pool: Text) -> Int {
+  repricing = finding.repricing else return 0
+  if contract.pool == pool { repricing.rewrite.pooled_km - contract.pooled_km() } else { 0 }
+}
+
+// What a pool's cars have received, less what they've given.
+pub spec fn pool_balance(contracts: [Contract], pool: Text) -> Int {
+  contracts.sum(contract => if contract.pool == pool { contract.pooled_km() } else { 0 })
+}
+
+pub spec fn is_recorded(before: Contract, finding: Finding, after: Contract) -> Bool {
+  repricing = finding.repricing else return after == before
+  after == Contract { ..before, rewrites: after.rewrites }
+    and after.rewrites == before.rewrites + [repricing.rewrite]
 }
 
 fn Fleet.plan_for(self, contract: Contract) -> Plan {
@@ -107,6 +183,14 @@ fn Fleet.finding(
   projected_km: Km?,
   offset_km: SignedKm,
 ) -> Finding {
+  claim if succeeds {
+    result.projected_km == projected_km and follows_band(contract, result)
+  }
+
+  claim if succeeds and result.repricing is some(repriced) {
+    repriced.rewrite.pooled_km == contract.pooled_km() + offset_km
+  }
+
   var repricing: Repricing? = none
   if new_distance(contract, projected_km) is some(km) {
     plan = @plan_for(contract)

@@ -60,3 +60,32 @@ test "a contract that can't be worked out is refused" {
     Contract { ..halfway("a", 0), monthly_charge: 1_000_000_000 },
   ]) fails BadContract { car: "a", problem: :price_too_large }
 }
+
+test "settling again with no new readings changes nothing" {
+  var fleet = fleet_of([halfway("a", 73_000, "city"), halfway("b", 36_500, "city")])
+  expect fleet.settle(day("2026-01-01")).all(finding => finding.repricing is not none)
+
+  settled = copy fleet
+  later = day(each("2026-01-01", "2026-07-01", "9999-12-31"))
+  expect fleet.settle(later).all(finding => finding.repricing is none)
+  expect fleet == settled
+}
+
+test "a car that gave its unused distance away pays if it drives it after all" {
+  var fleet = fleet_of([halfway("a", 73_000, "city"), halfway("b", 36_500, "city")])
+  _ = fleet.settle(day("2026-01-01"))
+  fleet.contracts[1].readings.push(Reading { date: day("2027-01-01"), km: 100_000 })
+
+  findings = fleet.settle(day("2027-01-01"))
+  expect findings.map(finding => finding.repricing?.adjustment.charged_km) == [none, 27_000]
+}
+
+test "unused distance that was credited can't offset another car's excess as well" {
+  var fleet = fleet_of([halfway("a", 50_000, "city"), halfway("b", 35_000, "city")])
+  _ = fleet.settle(day("2026-01-01"))
+  fleet.contracts[0].readings.push(Reading { date: day("2027-01-01"), km: 150_000 })
+  fleet.contracts[1].readings.push(Reading { date: day("2027-01-01"), km: 60_000 })
+
+  findings = fleet.settle(day("2027-01-01"))
+  expect findings.map(finding => finding.repricing?.rewrite.pooled_km) == [10_000, -10_000]
+}

@@ -1,5 +1,6 @@
 // The library's entry point, which reviews a whole fleet's contracts and settles the rewrites.
 import time { Date }
+import ./audit
 import ./contract { Contract, Repricing, is_in_band }
 import ./odometer
 import ./plan { Plan }
@@ -46,6 +47,7 @@ pub fn Fleet.review(self, date: Date) -> List<Finding> {
     every i in 0..result.size { follows_band(@contracts[i], result[i]) }
   }
 
+  audit.check_records(@contracts, date)
   projections = @contracts.map(contract => @project(contract, date))
   positions = List.filled_by(@contracts.size, at => position(@contracts[at], projections[at]))
   offsets = pooling.offsets(positions)

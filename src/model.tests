@@ -1,0 +1,132 @@
+// Runs fleets through their whole terms, a month at a time, beside a bookkeeper who knows the true
+// distances and writes down every bill. The bookkeeper uses none of the library's arithmetic.
+import arrays
+import time { Date }
+import ./contract { Rewrite }
+import ./fleet { Fleet }
+import ./helpers { day, sedan, signed }
+import ./odometer { Reading }
+
+type Pool = city | airport
+type KmPerMonth = Int where 0 <= it <= 9000
+
+// The numbers are those of `signed` and `sedan`, and money is in cents.
+data Account {
+  driven_km: Int = 0,
+  agreed_km: Int = 100_000,
+  pooled_km: Int = 0,
+  monthly_charge: Int = 30_000,
+  paid: Int = 0,
+}
+
+fn work_cost(km: Int) -> Int {
+  var services = 0, tire_changes = 0
+  while (services + 1) * 15_000 <= km or (services + 1) * 12 <= 24 { services += 1 }
+  while (tire_changes + 1) * 40_000 <= km { tire_changes += 1 }
+  services * 25_000 + tire_changes * 40_000
+}
+
+fn Account.fair_price(self) -> Int {
+  km = @agreed_km - 100_000 - @pooled_km
+  720_000 + work_cost(@agreed_km) - work_cost(100_000) + if km > 0 { km * 5 } else { km * 2 }
+}
+
+// Checks and books a rewrite, and returns the distance that it took from the pool.
+fn Account.book(edit self, rewrite: Rewrite, projected_km: Int) -> Int {
+  moved_km = projected_km - @agreed_km
+  received_km = rewrite.pooled_km - @pooled_km
+  expect min(moved_km, 0) <= received_km <= max(moved_km, 0)
+
+  // The price moves by no more than the new distance alone is worth, and never the other way.
+  worth = work_cost(projected_km) - work_cost(@agreed_km) + moved_km * 5
+  change =
+    rewrite.catch_up.units + (rewrite.monthly_charge.units - @monthly_charge) * rewrite.months_left
+  expect min(worth, 0) <= change <= max(worth, 0)
+
+  @agreed_km = projected_km
+  @pooled_km += received_km
+  @monthly_charge = rewrite.monthly_charge.units
+  @paid += rewrite.catch_up.units
+  expect @monthly_charge == @fair_price() / 24
+  expect @paid >= 0
+  received_km
+}
+
+// How a car is driven for four months. Its odometer may be replaced in the first of them.
+data Season { km_per_month: KmPerMonth, fitted_km: u16? }
+data Car { pool: Pool?, seasons: [Season; 6] }
+
+fn run_fleet(cars: [Car], skips_review: [Bool; 24]) {
+  var fleet = Fleet {
+    plans: Map.of_pairs([("sedan", sedan())]),
+    contracts: List.filled_by(cars.size, at => signed("car {at}", cars[at].pool?.name)),
+  }
+
+  var accounts = List.filled(cars.size, Account { paid: 30_000 }), dials = List.filled(cars.size, 0)
+
+  start = day("2025-01-01")
+  for month in 0..24 {
+    date = start.plus_months(month + 1) else panic("it's in range")
+    for at, car in cars {
+      season = car.seasons[month / 4]
+      dials[at] += season.km_per_month
+      var reading = Reading { date, km: dials[at] }
+      if month % 4 == 0 and season.fitted_km is some(km) {
+        dials[at] = km
+        reading.new_odometer_km = dials[at]
+      }
+
+      fleet.contracts[at].readings.push(reading)
+
+      accounts[at].driven_km += season.km_per_month
+      if month < 23 { accounts[at].paid += accounts[at].monthly_charge }
+    }
+
+    if skips_review[month] { continue }
+
+    var received = Map<Pool, Int>()
+    for at, finding in fleet.settle(date) {
+      edit account = accounts[at]
+      km = account.driven_km * 730 / time.days_between(start, date)
+      is_in_band = account.agreed_km * 9 <= km * 10 <= account.agreed_km * 11
+      expect finding.projected_km == km
+      expect (finding.repricing is none) == is_in_band
+
+      repricing = finding.repricing else continue
+      received_km = account.book(repricing.rewrite, km)
+      match cars[at].pool {
+        some(pool) => received.get_or_insert(pool, 0) += received_km
+        none => expect received_km == 0
+      }
+    }
+
+    expect received.values().all(km => km == 0)
+  }
+
+  for account in accounts { expect account.paid == account.fair_price() }
+}
+
+test "each car pays for its distance once, whenever it's reviewed" (
+  cars: [Car; 6],
+  skips_review: [Bool; 24],
+) {
+  run_fleet(cars, skips_review)
+}
+
+fn city_car(paces: [KmPerMonth; 6]) -> Car {
+  Car {
+    pool: :city,
+    seasons: arrays.map(paces, km_per_month => Season { km_per_month, fitted_km: 0 }),
+  }
+}
+
+test "that holds when a pool's busy and idle cars keep changing places" {
+  run_fleet(
+    [
+      city_car([9000, 0, 0, 0, 9000, 9000]),
+      city_car([500, 9000, 9000, 9000, 0, 0]),
+      city_car([2001, 7003, 101, 8999, 303, 9000]),
+    ],
+    [false; 24],
+  )
+}

@@ -1,4 +1,5 @@
 // The library's entry point, which reviews a whole fleet's contracts and settles the rewrites.
+import json { Json }
 import time { Date }
 import ./audit
 import ./contract { Contract, Repricing, is_in_band }
@@ -10,6 +11,8 @@ import ./units { Km, SignedKm }
 
 pub data Fleet { plans: Map<Text, Plan>, contracts: List<Contract> }
 
+pub Fleet is Json { is_saved = true }
+
 // What a review found for one contract.
 pub data Finding {
   car: Text,
@@ -17,6 +20,8 @@ pub data Finding {
   projected_km: Km?,      // This is none if the car's history is too short.
   repricing: Repricing?,  // This is none if the contract stays as it is.
 }
+
+pub Finding is Json
 
 // One bad contract stops the whole review, since its pool's other cars may depend on it.
 pub data BadContract { car: Text, problem: Problem }

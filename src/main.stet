@@ -10,6 +10,7 @@ import ./report
 // Rewrites the maintenance contracts of taxis that run more or less than agreed.
 type Command =
   | review(fleet: cli.File, Options)  // show the rewrites that are due, and change nothing
+  | settle(fleet: cli.File, Options)  // show them, and record them in the fleet's file
 
 data Options {
   date: Date,     // the day of the review, such as 2026-01-01
@@ -27,9 +28,24 @@ fn review(path: Path, date: Date) -> List<Finding> {
   json.decode_strict<Fleet>(io.read(path)).review(date)
 }
 
+// The rewrites are saved before they're printed, so that no catch-up can be printed twice.
+fn settle(path: Path, date: Date) -> List<Finding> {
+  var findings = List<Finding>()
+  io.update(path, contents => {
+    saved = contents else fail io.error(path, :missing)
+    var taxis = json.decode_strict<Fleet>(saved)
+    findings = taxis.settle(date)
+    if findings.all(finding => finding.repricing is none) { return copy saved }
+    concat([json.pretty(json.encode(taxis)), "\n"])
+  })
+
+  findings
+}
+
 fn run(command: Command) -> Text {
   match command {
     :review(file, options) => render(review(file.path(), options.date), options)
+    :settle(file, options) => render(settle(file.path(), options.date), options)
   }
 }
 
@@ -43,7 +59,10 @@ fn main() -> u8 {
     return report_error(if e is io.Error(_) { 2 } else { 1 }, "{e}")
   }
 
-  io.write_stdout(output) catch e { return report_error(3, "the report is incomplete: {e}") }
+  io.write_stdout(output) catch e {
+    note = if command is :settle(_, _) { ", but the rewrites are in the fleet's file" } else { "" }
+    return report_error(3, "the report is incomplete{note}: {e}")
+  }
 
   0
 }

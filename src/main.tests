@@ -1,5 +1,8 @@
 // These tests run the real main on a simulated machine.
-import server/scenarios { CommandResult, read_file, run_command, write_file }
+import server/scenarios {
+  CommandResult, check_all_or_nothing, check_concurrent, read_file, run_command, start_command,
+  write_file,
+}
 
 const example: Str = embed "../examples/fleet.json"
 
@@ -59,9 +62,61 @@ test "a mistake in the file is named" with scenarios {
 
 test "a missing file or date exits with 2" with scenarios {
   with_example(() => {
-    expect run_command("review x --on 2026-01-01")
+    expect run_command("{each("review", "settle")} x --on 2026-01-01")
       == CommandResult { exit_code: 2, stderr: "mileage: \"x\": no such file or folder\n" }
     expect run_command("review fleet.json").exit_code == 2
     expect run_command("review fleet.json --on 2026-02-30").exit_code == 2
+  })
+}
+
+const settled_report = """
+  car     outcome    agreed km  projected  pooled  services  tires  catch-up  monthly  months left
+  TX-101  in band       146000     146000
+  TX-102  in band        73000      73000
+  TX-103  in band       100000     104000
+  TX-104  too early     180000
+
+  Rewritten: 0 of 4. Total catch-up: 0.00
+
+  """
+
+const settle_example = "settle fleet.json --on 2026-01-01"
+
+test "settle bills once, and its file keeps the whole fleet" with scenarios {
+  var expected = json.decode<Fleet>(example)
+  _ = expected.settle(Date { year: 2026, month: 1, day: 1 })
+  with_example(() => {
+    expect run_command(settle_example) == CommandResult { stdout: example_report }
+    expect run_command(settle_example) == CommandResult { stdout: settled_report }
+    expect read_file("fleet.json") is some(saved) and json.decode<Fleet>(saved) == expected
+    expect run_command("settle fleet.json --on 2025-12-31") == CommandResult {
+      exit_code: 1,
+      stderr: "mileage: car TX-101: it was settled on 2026-01-01, which is after this review\n",
+    }
+  })
+}
+
+test "settle leaves the file alone if nothing is due" with scenarios {
+  with_example(() => {
+    expect run_command("settle fleet.json --on 2025-02-01").exit_code == 0
+    expect read_file("fleet.json") == example
+  })
+}
+
+test "two commands at once act as if one ran after the other" with scenarios {
+  other = each(settle_example, "review fleet.json --on 2026-01-01")
+  with_example(() => check_concurrent(settle_example, other))
+}
+
+test "whatever fails, all of a settlement is saved or none of it" with scenarios {
+  with_example(() => check_all_or_nothing(settle_example))
+}
+
+test "a lost report exits with 3, and the settlement stands" with scenarios {
+  with_example(() => {
+    process = start_command(settle_example)
+    process.close_output()
+    expect process.wait_for_exit(1m) == 3
+    expect run_command(settle_example) == CommandResult { stdout: settled_report }
   })
 }

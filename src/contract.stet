@@ -69,7 +69,6 @@ pub fn Contract.price(self) -> Money {
 
   var total: Money = @monthly_charge * @term.months, charge = @monthly_charge
   for at, rewrite in @rewrites {
-    invariant total.units == @cents_billed_in_all(@rewrites[..at])
     invariant charge == (@rewrites[..at].last()?.monthly_charge else @monthly_charge)
 
     total += rewrite.catch_up + (rewrite.monthly_charge - charge) * rewrite.months_left

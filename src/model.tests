@@ -1,6 +1,5 @@
 // Runs fleets through their whole terms, a month at a time, beside a bookkeeper who knows the true
 // distances and writes down every bill. The bookkeeper uses none of the library's arithmetic.
-import arrays
 import time { Date }
 import ./contract { Rewrite }
 import ./fleet { Fleet }
@@ -114,10 +113,9 @@ test "each car pays for its distance once, whenever it's reviewed" (
 }
 
 fn city_car(paces: [KmPerMonth; 6]) -> Car {
-  Car {
-    pool: :city,
-    seasons: arrays.map(paces, km_per_month => Season { km_per_month, fitted_km: 0 }),
-  }
+  var seasons = [Season { km_per_month: 0, fitted_km: 0 }; 6]
+  for at, pace in paces { seasons[at].km_per_month = pace }
+  Car { pool: :city, seasons }
 }
 
 test "that holds when a pool's busy and idle cars keep changing places" {

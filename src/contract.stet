@@ -127,10 +127,7 @@ pub fn Contract.reprice(self, plan: Plan, date: Date, km: Km, offset_km: SignedK
 
   pooled_km: SignedKm = @pooled_km() + offset_km
   adjustment = plan.adjustment(@term.months, @distance_km, km, pooled_km)
-
-  // Credits at list prices can outweigh a discounted contract, which then costs nothing.
-  total = max(@monthly_charge * @term.months + adjustment.amount, 0)
-  new_price = Price.of(total) else fail PriceTooLarge {}
+  new_price = Price.of(@adjusted_price(adjustment)) else fail PriceTooLarge {}
 
   // The catch-up takes the cents that don't divide evenly among the months.
   monthly_charge = new_price.div(@term.months, :down)
@@ -142,4 +139,16 @@ pub fn Contract.reprice(self, plan: Plan, date: Date, km: Km, offset_km: SignedK
 
   rewrite = Rewrite { date, distance_km: km, pooled_km, catch_up, monthly_charge, months_left }
   Repricing { rewrite, adjustment, old_price, new_price }
+}
+
+// Whether the signed figures and this plan still give the price that was settled. If one of them
+// has been edited since, repricing from the start would bill settled distance again.
+pub fn Contract.matches_settled_price(self, plan: Plan) -> Bool {
+  @price()
+    == @adjusted_price(plan.adjustment(@term.months, @distance_km, @agreed_km(), @pooled_km()))
+}
+
+// Credits at list prices can outweigh a discounted contract, which then costs nothing.
+fn Contract.adjusted_price(self, adjustment: Adjustment) -> Money {
+  max(@monthly_charge * @term.months + adjustment.amount, 0)
 }

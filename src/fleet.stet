@@ -28,6 +28,7 @@ pub data BadContract { car: Text, problem: Problem }
 
 pub type Problem =
   | unknown_plan(Text)
+  | edited_since_settled
   | bad_readings(odometer.Problem)
   | projection_too_large
   | price_too_large
@@ -36,6 +37,7 @@ pub BadContract is Shown {
   fn text(self) -> Text {
     reason = match @problem {
       :unknown_plan(name) => "there's no plan named {name}"
+      :edited_since_settled => "its plan or its figures have changed since it was settled"
       :bad_readings(problem) => problem.text()
       :projection_too_large => "the projection is above 9,999,999 km"
       :price_too_large => "the new price or the catch-up is above 1,000,000,000"
@@ -151,7 +153,9 @@ pub spec fn is_recorded(before: Contract, finding: Finding, after: Contract) -> 
 }
 
 fn Fleet.plan_for(self, contract: Contract) -> Plan {
-  @plans.get(contract.plan) else fail bad(contract, :unknown_plan(contract.plan))
+  plan = @plans.get(contract.plan) else fail bad(contract, :unknown_plan(contract.plan))
+  if not contract.matches_settled_price(plan) { fail bad(contract, :edited_since_settled) }
+  plan
 }
 
 fn Fleet.project(self, contract: Contract, date: Date) -> Km? {

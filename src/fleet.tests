@@ -89,3 +89,15 @@ test "unused distance that was credited can't offset another car's excess as wel
   findings = fleet.settle(day("2027-01-01"))
   expect findings.map(finding => finding.repricing?.rewrite.pooled_km) == [10_000, -10_000]
 }
+
+test "an edit that would reprice settled distance is refused" {
+  var fleet = fleet_of([halfway("a", 73_000)])
+  _ = fleet.settle(day("2026-01-01"))
+  match each("rate", "charge", "distance") {
+    "rate" => fleet.plans["sedan"] = Plan { ..sedan(), excess_per_km: 0.06 }
+    "charge" => fleet.contracts[0].monthly_charge = 443.75
+    else => fleet.contracts[0].distance_km = 146_000
+  }
+
+  expect fleet.review(day("2026-02-01")) fails BadContract { problem: :edited_since_settled, .. }
+}

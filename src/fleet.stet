@@ -54,6 +54,17 @@ pub fn Fleet.review(self, date: Date) -> List<Finding> {
     every i in 0..result.size { follows_band(@contracts[i], result[i]) }
   }
 
+  claim if succeeds {
+    every i in 0..result.size { is_billed_once(@contracts[i], result[i]) }
+  }
+
+  // In each pool, what the rewrites give some cars is what they take from others.
+  claim if succeeds {
+    every pool: Text {
+      range_list(0, result.size).sum(i => km_received(@contracts[i], result[i], pool)) == 0
+    }
+  }
+
   audit.check_records(@contracts, date)
   projections = @contracts.map(contract => @project(contract, date))
   positions = List.filled_by(@contracts.size, at => position(@contracts[at], projections[at]))
@@ -63,6 +74,7 @@ pub fn Fleet.review(self, date: Date) -> List<Finding> {
   for at, contract in @contracts {
     invariant findings.size == at
     invariant every i in 0..at { follows_band(@contracts[i], findings[i]) }
+    invariant every i in 0..at { is_billed_once(@contracts[i], findings[i]) }
     invariant every pool: Text {
       range_list(0, at).sum(i => km_received(@contracts[i], findings[i], pool))
         == pooling.total_km(offsets[..at], pool, true)
@@ -136,6 +148,18 @@ pub spec fn follows_band(contract: Contract, finding: Finding) -> Bool {
   }
 }
 
+// A rewrite pools only distance that's new since the last one, and only if the car has a pool. With
+// it, the contract's bills add up to the new price.
+pub spec fn is_billed_once(contract: Contract, finding: Finding) -> Bool {
+  repricing = finding.repricing else return true
+  moved_km = repricing.rewrite.distance_km - contract.agreed_km()
+  received_km = repricing.rewrite.pooled_km - contract.pooled_km()
+  min(moved_km, 0) <= received_km <= max(moved_km, 0)
+    and (contract.pool is not none or received_km == 0)
+    and contract.cents_billed_in_all(contract.rewrites + [repricing.rewrite])
+      == repricing.new_price.units
+}
+
 pub spec fn km_received(contract: Contract, finding: Finding, pool: Text) -> Int {
   repricing = finding.repricing else return 0
   if contract.pool == pool { repricing.rewrite.pooled_km - contract.pooled_km() } else { 0 }
@@ -200,6 +224,8 @@ fn Fleet.finding(
 
   claim if succeeds and result.repricing is some(repriced) {
     repriced.rewrite.pooled_km == contract.pooled_km() + offset_km
+      and contract.cents_billed_in_all(contract.rewrites + [repriced.rewrite])
+        == repriced.new_price.units
   }
 
   var repricing: Repricing? = none

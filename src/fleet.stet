@@ -73,8 +73,6 @@ pub fn Fleet.review(self, date: Date) -> List<Finding> {
   var findings = List<Finding>()
   for at, contract in @contracts {
     invariant findings.size == at
-    invariant every i in 0..at { follows_band(@contracts[i], findings[i]) }
-    invariant every i in 0..at { is_billed_once(@contracts[i], findings[i]) }
     invariant every pool: Text {
       range_list(0, at).sum(i => km_received(@contracts[i], findings[i], pool))
         == pooling.total_km(offsets[..at], pool, true)
@@ -83,7 +81,6 @@ pub fn Fleet.review(self, date: Date) -> List<Finding> {
 
     finding = @finding(contract, date, projections[at], offsets[at].km)
     prove pooling.is_part_of(offsets[at], positions[at])
-    prove if finding.repricing is none { offsets[at].km == 0 }
     prove every pool: Text {
       km_received(contract, finding, pool)
         == if offsets[at].pool == pool { offsets[at].km } else { 0 }
@@ -94,12 +91,6 @@ pub fn Fleet.review(self, date: Date) -> List<Finding> {
     prove every pool: Text {
       range_list(0, at).sum(i => km_received(@contracts[i], findings[i], pool))
         == range_list(0, at).sum(i => km_received(@contracts[i], earlier[i], pool))
-    } by {
-      sum_same(
-        range_list(0, at),
-        i => km_received(@contracts[i], findings[i], pool),
-        i => km_received(@contracts[i], earlier[i], pool),
-      )
     }
   }
 

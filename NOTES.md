@@ -15,3 +15,19 @@ Each gives the answer that the program takes today.
 4. Distance already settled is never charged again.
 5. What was billed, the catch-up and the monthly charges still to come add up to the new price, to the cent.
 6. The garage never refunds more than it has billed.
+
+## Other rules
+- The projection carries the average daily distance, from the start to the last reading on or before the review, to the end of the term. It's rounded down.
+- Once there's a reading on or after the term's end, the distance is interpolated to the end, and the catch-up settles everything.
+- Both edges of the band are inside it. After a rewrite, the band lies around the new distance.
+- A month is billed in advance, on the start's day of the month or a shorter month's last day. A charge that's due on or before the review's date counts as billed, even if that date is in the future.
+- The new price is the signed price plus the difference in work and distance, so a discount is kept. It's never below zero.
+- The charge or credit for distance is rounded to the nearest cent, halves away from zero. The monthly charge is rounded down, and the catch-up takes the odd cents.
+- A service or tire change that's due on the term's last kilometer or month counts.
+- A pool trades kilometer for kilometer, whatever its cars' plans. The side with more distance shares in proportion, and odd kilometers go to later cars.
+- An offset is permanent. A car that drives what it gave away has that as excess, and one that doesn't need what it received has that as unused.
+- Distance that only undoes a car's earlier charge or credit is reversed at the same rate, and isn't pooled.
+- One bad contract refuses the whole review. So do an unknown field, a reading before the start, an odometer that runs backward with no replacement, and a replacement that shares its day with another reading.
+- A car may have several contracts if their terms don't overlap.
+- A review is refused if it's dated before a recorded rewrite, if an edit to a plan or a contract would change a settled price, or if a pool's offsets no longer balance. So new prices need a new plan, and contracts that have offset each other leave the file together.
+- So that arithmetic can't overflow, a distance is at most 9,999,999 km, a price 1,000,000,000, a price per kilometer or a percentage 1,000,000, and a term 1,200 months.

@@ -1,4 +1,4 @@
-import ./helpers { day, halfway, sedan, signed }
+import ./helpers { day, days_after, halfway, sedan, signed, van }
 import ./odometer { Reading }
 
 fn fleet_of(take contracts: List<Contract>) -> Fleet {
@@ -100,4 +100,54 @@ test "an edit that would reprice settled distance is refused" {
   }
 
   expect fleet.review(day("2026-02-01")) fails BadContract { problem: :edited_since_settled, .. }
+}
+
+test "distance that only undoes an earlier charge or credit isn't pooled" {
+  var fleet = fleet_of([halfway("a", 73_000, "city"), halfway("b", 50_000, "city")])
+  _ = fleet.settle(day("2026-01-01"))
+  fleet.contracts[0].readings.push(Reading { date: day("2027-01-01"), km: 120_000 })
+  fleet.contracts[1].readings.push(Reading { date: day("2027-01-01"), km: 130_000 })
+
+  findings = fleet.settle(day("2027-01-01"))
+  expect findings.map(finding => finding.repricing?.rewrite.pooled_km) == [0, 0]
+  expect findings.map(finding => finding.repricing?.rewrite.catch_up) == [-1550, 2400]
+
+  // The same the other way around: b's credit is taken back, and a gets none of that distance.
+  fleet = fleet_of([halfway("a", 50_000, "city"), halfway("b", 30_000, "city")])
+  _ = fleet.settle(day("2026-01-01"))
+  fleet.contracts[0].readings.push(Reading { date: day("2027-01-01"), km: 80_000 })
+  fleet.contracts[1].readings.push(Reading { date: day("2027-01-01"), km: 85_000 })
+  expect fleet.settle(day("2027-01-01")).map(finding => finding.repricing?.rewrite.catch_up)
+    == [-650, 1150]
+}
+
+test "each contract takes its prices and its shortest history from its own plan" {
+  var fleet = fleet_of([
+    Contract { ..halfway("a", 73_000), plan: "van" },
+    halfway("b", 73_000),
+    Contract { ..halfway("c", 73_000), plan: "patient" },
+  ])
+  fleet.plans["van"] = van()
+  fleet.plans["patient"] = Plan { ..sedan(), min_history_days: 366 }
+
+  // The van pays 7,200 + 2 × 380 + 46,000 × 0.0725.
+  expect fleet.settle(day("2026-01-01")).map(finding => finding.repricing?.new_price)
+    == [11_295, 10_650, none]
+  expect fleet.settle(day("2026-01-01")).all(finding => finding.repricing is none)
+}
+
+test "every reading of a long history counts, in either order" {
+  // The car drives 200 km a day, and the odometer is replaced after every 100 days.
+  var contract = signed("a")
+  for days in 1..=700 {
+    contract.readings.push(Reading {
+      date: days_after(contract.term.start, days),
+      km: ((days - 1) % 100 + 1) * 200,
+      new_odometer_km: if days % 100 == 0 { 0 } else { none },
+    })
+  }
+
+  contract.readings.push(Reading { date: day("2027-01-01"), km: 1234 })
+  if each(false, true) { contract.readings.reverse() }
+  expect fleet_of([contract]).review(day("2027-01-01"))[0].projected_km == 141_234
 }

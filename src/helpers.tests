@@ -20,6 +20,17 @@ pub fn sedan() -> Plan {
   }
 }
 
+// This shares no figure with the sedan, and its rates have fractions of a cent.
+pub fn van() -> Plan {
+  Plan {
+    service: Job { price: 380, every_km: 20_000 },
+    tires: Job { price: 700, every_km: 50_000, every_months: 18 },
+    excess_per_km: 0.0725,
+    unused_per_km: 0.0315,
+    min_history_days: 75,
+  }
+}
+
 // A contract for 100,000 km in 730 days, which costs 7,200 in all.
 pub fn signed(car: Text, pool: Text? = none) -> Contract {
   Contract {

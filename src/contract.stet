@@ -55,11 +55,28 @@ pub spec fn is_in_band(band: Band, agreed_km: Int, km: Int) -> Bool {
     <= agreed_km * (10_000 + band.over_percent.units)
 }
 
-pub fn Contract.agreed_km(self) -> Km { @rewrites.last()?.distance_km else @distance_km }
+// Claims read a contract through these three, so each has a claim of its own.
+pub fn Contract.agreed_km(self) -> Km {
+  claim result
+    == if @rewrites.size == 0 { @distance_km } else { @rewrites[@rewrites.size - 1].distance_km }
 
-pub fn Contract.pooled_km(self) -> SignedKm { @rewrites.last()?.pooled_km else 0 }
+  @rewrites.last()?.distance_km else @distance_km
+}
+
+pub fn Contract.pooled_km(self) -> SignedKm {
+  claim result == if @rewrites.size == 0 { 0 } else { @rewrites[@rewrites.size - 1].pooled_km }
+
+  @rewrites.last()?.pooled_km else 0
+}
 
 pub fn Contract.current_charge(self) -> Price {
+  claim result
+    == if @rewrites.size == 0 {
+      @monthly_charge
+    } else {
+      @rewrites[@rewrites.size - 1].monthly_charge
+    }
+
   @rewrites.last()?.monthly_charge else @monthly_charge
 }
 
@@ -109,10 +126,7 @@ pub fn Contract.reprice(self, plan: Plan, date: Date, km: Km, offset_km: SignedK
   }
 
   // Earlier charges have no part in the new price, so nothing that they covered is in it twice.
-  claim if succeeds {
-    change = plan.adjustment(@term.months, @distance_km, km, result.rewrite.pooled_km)
-    result.new_price.units == max(@monthly_charge.units * @term.months + change.amount.units, 0)
-  }
+  claim if succeeds { @is_priced_by(plan, result) }
 
   // Past and future bills add up to the new price.
   claim if succeeds {
@@ -120,10 +134,7 @@ pub fn Contract.reprice(self, plan: Plan, date: Date, km: Km, offset_km: SignedK
   }
 
   // A refund is never more than has been billed.
-  claim if succeeds {
-    -result.rewrite.catch_up.units
-      <= @cents_billed_in_all(@rewrites) - @current_charge().units * result.rewrite.months_left
-  }
+  claim if succeeds { @can_refund(result.rewrite) }
 
   pooled_km: SignedKm = @pooled_km() + offset_km
   adjustment = plan.adjustment(@term.months, @distance_km, km, pooled_km)
@@ -141,9 +152,37 @@ pub fn Contract.reprice(self, plan: Plan, date: Date, km: Km, offset_km: SignedK
   Repricing { rewrite, adjustment, old_price, new_price }
 }
 
+// What the whole term costs at this distance, with this much of it pooled.
+pub spec fn Contract.cents_due(self, plan: Plan, km: Km, pooled_km: Int) -> Int {
+  change = plan.cents_to_move(@term.months, @distance_km, km, pooled_km)
+  max(@monthly_charge.units * @term.months + change, 0)
+}
+
+// The new charge, and every figure that explains it, follow from this plan.
+pub spec fn Contract.is_priced_by(self, plan: Plan, repricing: Repricing) -> Bool {
+  Repricing { rewrite, adjustment, old_price, new_price } = repricing
+  km = rewrite.distance_km
+  new_price.units == @cents_due(plan, km, rewrite.pooled_km)
+    and rewrite.monthly_charge.units == new_price.units / @term.months
+    and old_price.units == @cents_billed_in_all(@rewrites)
+    and adjustment.extra_services == plan.service.extra_visits(@term.months, @distance_km, km)
+    and adjustment.extra_tire_changes == plan.tires.extra_visits(@term.months, @distance_km, km)
+    and adjustment.charged_km == km - @distance_km - rewrite.pooled_km
+    and adjustment.amount.units
+      == plan.cents_to_move(@term.months, @distance_km, km, rewrite.pooled_km)
+}
+
+// If the rewrite's catch-up is a refund, it's no more than has been billed.
+pub spec fn Contract.can_refund(self, rewrite: Rewrite) -> Bool {
+  -rewrite.catch_up.units
+    <= @cents_billed_in_all(@rewrites) - @current_charge().units * rewrite.months_left
+}
+
 // Whether the signed figures and this plan still give the price that was settled. If one of them
 // has been edited since, repricing from the start would bill settled distance again.
 pub fn Contract.matches_settled_price(self, plan: Plan) -> Bool {
+  claim result == (@cents_billed_in_all(@rewrites) == @cents_due(plan, @agreed_km(), @pooled_km()))
+
   @price()
     == @adjusted_price(plan.adjustment(@term.months, @distance_km, @agreed_km(), @pooled_km()))
 }

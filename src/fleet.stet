@@ -51,11 +51,21 @@ pub BadContract is Shown {
 pub fn Fleet.review(self, date: Date) -> List<Finding> {
   claim if succeeds { result.size == @contracts.size }
   claim if succeeds {
+    every i in 0..result.size {
+      result[i].car == @contracts[i].car and result[i].agreed_km == @contracts[i].agreed_km()
+    }
+  }
+
+  claim if succeeds {
     every i in 0..result.size { follows_band(@contracts[i], result[i]) }
   }
 
   claim if succeeds {
     every i in 0..result.size { is_billed_once(@contracts[i], result[i]) }
+  }
+
+  claim if succeeds {
+    every i in 0..result.size { @follows_plan(@contracts[i], result[i]) }
   }
 
   // In each pool, what the rewrites give some cars is what they take from others.
@@ -140,7 +150,7 @@ pub spec fn follows_band(contract: Contract, finding: Finding) -> Bool {
 }
 
 // A rewrite pools only distance that's new since the last one, and only if the car has a pool. With
-// it, the contract's bills add up to the new price.
+// it, the contract's bills add up to the new price, and no more is refunded than was billed.
 pub spec fn is_billed_once(contract: Contract, finding: Finding) -> Bool {
   repricing = finding.repricing else return true
   moved_km = repricing.rewrite.distance_km - contract.agreed_km()
@@ -149,6 +159,16 @@ pub spec fn is_billed_once(contract: Contract, finding: Finding) -> Bool {
     and (contract.pool is not none or received_km == 0)
     and contract.cents_billed_in_all(contract.rewrites + [repricing.rewrite])
       == repricing.new_price.units
+    and contract.can_refund(repricing.rewrite)
+}
+
+// A rewrite is priced by the plan that its contract names, and so were the bills before it.
+pub spec fn Fleet.follows_plan(self, contract: Contract, finding: Finding) -> Bool {
+  repricing = finding.repricing else return true
+  plan = @plans.get(contract.plan) else return false
+  contract.is_priced_by(plan, repricing)
+    and repricing.old_price.units
+      == contract.cents_due(plan, contract.agreed_km(), contract.pooled_km())
 }
 
 pub spec fn km_received(contract: Contract, finding: Finding, pool: Text) -> Int {
@@ -213,10 +233,13 @@ fn Fleet.finding(
     result.projected_km == projected_km and follows_band(contract, result)
   }
 
+  claim if succeeds { @follows_plan(contract, result) }
+
   claim if succeeds and result.repricing is some(repriced) {
     repriced.rewrite.pooled_km == contract.pooled_km() + offset_km
       and contract.cents_billed_in_all(contract.rewrites + [repriced.rewrite])
         == repriced.new_price.units
+      and contract.can_refund(repriced.rewrite)
   }
 
   var repricing: Repricing? = none

@@ -45,6 +45,10 @@ pub fn Plan.adjustment(
   km: Km,
   pooled_km: SignedKm,
 ) -> Adjustment {
+  claim result.extra_services == @service.extra_visits(months, signed_km, km)
+  claim result.extra_tire_changes == @tires.extra_visits(months, signed_km, km)
+  claim result.amount.units == @cents_to_move(months, signed_km, km, pooled_km)
+
   // A kilometer is either pooled or priced, and never both.
   claim result.charged_km + pooled_km == km - signed_km
   claim if km == signed_km and pooled_km == 0 { result.amount == 0 }
@@ -58,6 +62,20 @@ pub fn Plan.adjustment(
   distance = Money.from_decimal(rate * charged_km, :half_up) else panic("fewer places always fit")
 
   Adjustment { extra_services, extra_tire_changes, charged_km, amount: work + distance }
+}
+
+pub spec fn Job.extra_visits(self, months: Months, signed_km: Km, km: Km) -> Int {
+  @times_due(months, km) - @times_due(months, signed_km)
+}
+
+// Work is at list price, and distance that isn't pooled is priced to the nearest cent.
+pub spec fn Plan.cents_to_move(self, months: Months, signed_km: Km, km: Km, pooled_km: Int) -> Int {
+  excess_km = max(km - signed_km - pooled_km, 0)
+  unused_km = max(signed_km + pooled_km - km, 0)
+  @service.price.units * @service.extra_visits(months, signed_km, km)
+    + @tires.price.units * @tires.extra_visits(months, signed_km, km)
+    + (excess_km * @excess_per_km.units + 50) / 100
+    - (unused_km * @unused_per_km.units + 50) / 100
 }
 
 pub proof fn driving_less_never_costs_more(

@@ -109,11 +109,24 @@ pub spec fn Contract.cents_billed_in_all(self, rewrites: [Rewrite]) -> Int {
 // undoes an earlier charge or credit.
 pub fn Contract.unsettled_km(self, km: Km) -> SignedKm {
   claim min(km - @agreed_km(), 0) <= result <= max(km - @agreed_km(), 0)
+  claim result == @newly_priced_km(km, @pooled_km())
 
   covered_km = @distance_km + @pooled_km()
   new_excess = km - max(@agreed_km(), covered_km)
   new_unused = min(@agreed_km(), covered_km) - km
   if new_excess > 0 { new_excess } else if new_unused > 0 { -new_unused } else { 0 }
+}
+
+// The kilometers that are charged for at this distance, or credited if it's negative.
+pub spec fn Contract.priced_km(self, km: Int, pooled_km: Int) -> Int {
+  km - @distance_km - pooled_km
+}
+
+// How far such a charge goes beyond any that's settled, or if it's negative, such a credit.
+pub spec fn Contract.newly_priced_km(self, km: Int, pooled_km: Int) -> Int {
+  settled = @priced_km(@agreed_km(), @pooled_km())
+  priced = @priced_km(km, pooled_km)
+  max(priced - max(settled, 0), 0) + min(priced - min(settled, 0), 0)
 }
 
 // Prices the contract as if it had been for `km` from the start. `offset_km` is the part of
@@ -167,7 +180,7 @@ pub spec fn Contract.is_priced_by(self, plan: Plan, repricing: Repricing) -> Boo
     and old_price.units == @cents_billed_in_all(@rewrites)
     and adjustment.extra_services == plan.service.extra_visits(@term.months, @distance_km, km)
     and adjustment.extra_tire_changes == plan.tires.extra_visits(@term.months, @distance_km, km)
-    and adjustment.charged_km == km - @distance_km - rewrite.pooled_km
+    and adjustment.charged_km == @priced_km(km, rewrite.pooled_km)
     and adjustment.amount.units
       == plan.cents_to_move(@term.months, @distance_km, km, rewrite.pooled_km)
 }

@@ -75,6 +75,26 @@ pub fn Fleet.review(self, date: Date) -> List<Finding> {
     }
   }
 
+  claim if succeeds {
+    every i in 0..result.size { leaves_settled_km_alone(@contracts[i], result[i]) }
+  }
+
+  // A pool offsets all that it can, and in proportion.
+  claim if succeeds {
+    every i in 0..result.size {
+      every j in 0..result.size {
+        if @contracts[i].pool is not none and @contracts[i].pool == @contracts[j].pool {
+          pooling.is_fair_pair(
+            offered_km(@contracts[i], result[i]),
+            drawn_km(@contracts[i], result[i]),
+            offered_km(@contracts[j], result[j]),
+            drawn_km(@contracts[j], result[j]),
+          )
+        }
+      }
+    }
+  }
+
   audit.check_records(@contracts, date)
   projections = @contracts.map(contract => @project(contract, date))
   positions = List.filled_by(@contracts.size, at => position(@contracts[at], projections[at]))
@@ -83,6 +103,11 @@ pub fn Fleet.review(self, date: Date) -> List<Finding> {
   var findings = List<Finding>()
   for at, contract in @contracts {
     invariant findings.size == at
+    invariant every i in 0..at {
+      offered_km(@contracts[i], findings[i]) == positions[i].km
+        and drawn_km(@contracts[i], findings[i]) == offsets[i].km
+    }
+
     invariant every pool: Text {
       range_list(0, at).sum(i => km_received(@contracts[i], findings[i], pool))
         == pooling.total_km(offsets[..at], pool, true)
@@ -171,9 +196,31 @@ pub spec fn Fleet.follows_plan(self, contract: Contract, finding: Finding) -> Bo
       == contract.cents_due(plan, contract.agreed_km(), contract.pooled_km())
 }
 
+// A car that receives distance is still charged for all that it was, and isn't left with a credit.
+// A car that gives some keeps all its credit, and isn't left with a charge. So a kilometer that's
+// been paid for in money is never pooled as well.
+pub spec fn leaves_settled_km_alone(contract: Contract, finding: Finding) -> Bool {
+  rewrite = finding.repricing?.rewrite else return true
+  settled = contract.priced_km(contract.agreed_km(), contract.pooled_km())
+  priced = contract.priced_km(rewrite.distance_km, rewrite.pooled_km)
+  (rewrite.pooled_km <= contract.pooled_km() or priced >= max(settled, 0))
+    and (rewrite.pooled_km >= contract.pooled_km() or priced <= min(settled, 0))
+}
+
+// What a rewrite would newly charge for or credit, if the car had no pool.
+pub spec fn offered_km(contract: Contract, finding: Finding) -> Int {
+  rewrite = finding.repricing?.rewrite else return 0
+  contract.newly_priced_km(rewrite.distance_km, contract.pooled_km())
+}
+
+// What a rewrite takes from the car's pool, or gives to it if it's negative.
+pub spec fn drawn_km(contract: Contract, finding: Finding) -> Int {
+  rewrite = finding.repricing?.rewrite else return 0
+  rewrite.pooled_km - contract.pooled_km()
+}
+
 pub spec fn km_received(contract: Contract, finding: Finding, pool: Text) -> Int {
-  repricing = finding.repricing else return 0
-  if contract.pool == pool { repricing.rewrite.pooled_km - contract.pooled_km() } else { 0 }
+  if contract.pool == pool { drawn_km(contract, finding) } else { 0 }
 }
 
 // What a pool's cars have received, less what they've given.

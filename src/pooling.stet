@@ -22,6 +22,19 @@ pub fn offsets(positions: [Position]) -> List<Position> {
       and total_km(result, pool, false) == matchable_km(positions, pool)
   }
 
+  // Each share is within a kilometer of its exact proportion.
+  claim every i in 0..positions.size { is_fair_share(result[i].km, positions[i], positions) }
+
+  claim every i in 0..positions.size {
+    every j in 0..positions.size {
+      if positions[i].pool is not none and positions[i].pool == positions[j].pool {
+        is_fair_pair(positions[i].km, result[i].km, positions[j].km, result[j].km)
+      }
+    }
+  } by {
+    fair_shares_make_a_fair_pair(positions, positions[i], result[i].km, positions[j], result[j].km)
+  }
+
   totals = side_totals(positions)
 
   // What rounding takes from one car's share is carried to the next on the same side.
@@ -29,6 +42,7 @@ pub fn offsets(positions: [Position]) -> List<Position> {
   for at, position in positions {
     invariant shares.size == at
     invariant every i in 0..at { is_part_of(shares[i], positions[i]) }
+    invariant every i in 0..at { is_fair_share(shares[i].km, positions[i], positions) }
     invariant every side: Side {
       0 <= (carries.get(side) else 0) < max(total_km(positions, side.pool, side.is_excess), 1)
     }
@@ -77,6 +91,12 @@ pub spec fn is_part_of(part: Position, whole: Position) -> Bool {
     and (whole.pool is not none or part.km == 0)
 }
 
+pub spec fn is_fair_share(km: Int, whole: Position, positions: [Position]) -> Bool {
+  pool = whole.pool else return true
+  side_km = total_km(positions, pool, whole.km > 0)
+  whole.km == 0 or (km * side_km - whole.km * matchable_km(positions, pool)).abs() < side_km
+}
+
 pub spec fn total_km(positions: [Position], pool: Text, is_excess: Bool) -> Int {
   claim result >= 0
 
@@ -93,4 +113,59 @@ pub spec fn total_km(positions: [Position], pool: Text, is_excess: Bool) -> Int 
 
 pub spec fn matchable_km(positions: [Position], pool: Text) -> Int {
   min(total_km(positions, pool, true), total_km(positions, pool, false))
+}
+
+// Compares what two cars of one pool offered with what was offset. If one has excess and the other
+// has unused distance, they aren't both left with some. If they're on the same side, the same
+// fraction of each is offset, give or take a kilometer.
+pub spec fn is_fair_pair(a_km: Int, a_offset: Int, b_km: Int, b_offset: Int) -> Bool {
+  if a_km == 0 or b_km == 0 { return true }
+  if (a_km > 0) != (b_km > 0) { return a_offset == a_km or b_offset == b_km }
+  (a_offset * b_km - b_offset * a_km).abs() < (a_km + b_km).abs()
+}
+
+proof fn fair_shares_make_a_fair_pair(
+  positions: [Position],
+  a: Position,
+  a_offset: Int,
+  b: Position,
+  b_offset: Int,
+) {
+  require is_fair_share(a_offset, a, positions), is_fair_share(b_offset, b, positions)
+
+  claim if a.pool is not none and a.pool == b.pool { is_fair_pair(a.km, a_offset, b.km, b_offset) }
+
+  pool = a.pool else return
+  if b.pool != pool { return }
+  matched = matchable_km(positions, pool)
+  side_km = total_km(positions, pool, a.km > 0)
+  if a.km > 0 and b.km > 0 {
+    same_fraction(a.km, a_offset, b.km, b_offset, matched, side_km)
+  }
+
+  if a.km < 0 and b.km < 0 {
+    same_fraction(-a.km, -a_offset, -b.km, -b_offset, matched, side_km)
+  }
+}
+
+proof fn same_fraction(
+  a_km: Int,
+  a_offset: Int,
+  b_km: Int,
+  b_offset: Int,
+  matched: Int,
+  side_km: Int,
+) {
+  spec a_error = a_offset * side_km - a_km * matched
+  spec b_error = b_offset * side_km - b_km * matched
+  spec difference = a_offset * b_km - b_offset * a_km
+
+  require a_km > 0, b_km > 0, -side_km < a_error < side_km, -side_km < b_error < side_km
+
+  claim -(a_km + b_km) < difference < a_km + b_km
+
+  prove difference * side_km == a_error * b_km - b_error * a_km
+  prove -side_km * b_km < a_error * b_km < side_km * b_km
+  prove -side_km * a_km < b_error * a_km < side_km * a_km
+  prove -(a_km + b_km) * side_km < difference * side_km < (a_km + b_km) * side_km
 }

@@ -2,6 +2,8 @@
 import time { Date }
 import ./units { Km }
 
+part proofs/odometer
+
 // What the odometer showed on a day. If it was replaced that day, `km` is the last reading of the
 // old one, and `new_odometer_km` is the first reading of the new one.
 pub data Reading { date: Date, km: Km, new_odometer_km: Km? = none }
@@ -27,6 +29,41 @@ spec fn shown_before(start_km: Int, readings: [Reading], at: Int) -> Int {
   previous.new_odometer_km else previous.km
 }
 
+// The distance driven by the time of a reading. It's how far the dial is past the start, plus all
+// that earlier replacements took off the dial. The order of the readings makes no difference.
+pub spec fn driven_by(reading: Reading, start_km: Int, readings: [Reading]) -> Int {
+  reading.km - start_km + readings.sum(other => other.km_taken_off_before(reading.date))
+}
+
+spec fn Reading.km_taken_off_before(self, date: Date) -> Int {
+  if @date < date { @km_taken_off() } else { 0 }
+}
+
+spec fn Reading.km_taken_off(self) -> Int { @km - (@new_odometer_km else @km) }
+
+pub spec fn Milestone.is_for(self, reading: Reading, start_km: Int, readings: [Reading]) -> Bool {
+  @date == reading.date and @driven_km == driven_by(reading, start_km, readings)
+}
+
+// Each reading has its milestone, there are no others, and neither time nor distance goes backward.
+pub spec fn is_history(passed: [Milestone], start_km: Int, readings: [Reading]) -> Bool {
+  (every reading in readings {
+    any milestone in passed { milestone.is_for(reading, start_km, readings) }
+  })
+    and (every milestone in passed {
+      any reading in readings { milestone.is_for(reading, start_km, readings) }
+    })
+    and is_in_order(passed)
+}
+
+pub spec fn is_in_order(passed: [Milestone]) -> Bool {
+  every j in 0..passed.size {
+    passed[j].driven_km >= 0 and every i in 0..j {
+      passed[i].date <= passed[j].date and passed[i].driven_km <= passed[j].driven_km
+    }
+  }
+}
+
 // Returns a milestone for each reading, oldest first. The readings may come in any order.
 pub fn milestones(start: Date, start_km: Km, readings: [Reading]) -> List<Milestone> {
   // No reading is dropped, and the distance driven never falls.
@@ -35,12 +72,19 @@ pub fn milestones(start: Date, start_km: Km, readings: [Reading]) -> List<Milest
     every i in 1..result.size { result[i - 1].driven_km <= result[i].driven_km }
   }
 
+  claim if succeeds { is_history(result, start_km, readings) }
+
   in_order = readings.sorted_by(reading => (reading.date, reading.km))
   check_dates(start, in_order)
-  add_up(start_km, in_order)
+  passed = add_up(start_km, in_order)
+  proof steps_make_a_history(start_km, readings, in_order, passed)
+  passed
 }
 
 fn check_dates(start: Date, in_order: [Reading]) {
+  claim succeeds
+    == ((in_order.size == 0 or in_order[0].date >= start) and has_clear_steps(in_order))
+
   if in_order.first() is some(first) and first.date < start {
     fail Problem.before_start(first.date)
   }
@@ -59,16 +103,7 @@ fn check_dates(start: Date, in_order: [Reading]) {
 
 fn add_up(start_km: Km, readings: [Reading]) -> List<Milestone> {
   claim fails == any i in 0..readings.size { readings[i].km < shown_before(start_km, readings, i) }
-  claim if succeeds { result.size == readings.size }
-
-  // Each reading adds just what its own odometer has counted since the one before.
-  claim if succeeds {
-    every i in 0..readings.size {
-      result[i].date == readings[i].date
-        and result[i].driven_km - (result.get(i - 1)?.driven_km else 0)
-          == readings[i].km - shown_before(start_km, readings, i)
-    }
-  }
+  claim if succeeds { adds_up(start_km, readings, result) }
 
   var passed = List<Milestone>(), shown_km = start_km, driven_km = 0
   for reading in readings {
@@ -79,4 +114,21 @@ fn add_up(start_km: Km, readings: [Reading]) -> List<Milestone> {
   }
 
   passed
+}
+
+// Each reading adds just what its own odometer has counted since the one before.
+spec fn adds_up(start_km: Int, readings: [Reading], passed: [Milestone]) -> Bool {
+  passed.size == readings.size and every i in 0..readings.size {
+    passed[i].date == readings[i].date
+      and passed[i].driven_km - (passed.get(i - 1)?.driven_km else 0)
+        == readings[i].km - shown_before(start_km, readings, i)
+  }
+}
+
+spec fn has_clear_steps(in_order: [Reading]) -> Bool {
+  every i in 1..in_order.size { not is_unclear(in_order[i - 1], in_order[i]) }
+}
+
+spec fn is_unclear(a: Reading, b: Reading) -> Bool {
+  a.date == b.date and (a.new_odometer_km is not none or b.new_odometer_km is not none)
 }

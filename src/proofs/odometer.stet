@@ -1,0 +1,61 @@
+// Why sorting the readings and adding up their steps gives what `driven_by` says.
+part of odometer
+
+spec fn is_sorted_from(in_order: [Reading], readings: [Reading]) -> Bool {
+  is_permutation(in_order, readings) and every j in 0..in_order.size {
+    every i in 0..j {
+      in_order[i].date < in_order[j].date
+        or (in_order[i].date == in_order[j].date and in_order[i].km <= in_order[j].km)
+    }
+  }
+}
+
+proof fn steps_make_a_history(
+  start_km: Int,
+  readings: [Reading],
+  in_order: [Reading],
+  passed: [Milestone],
+) {
+  require is_sorted_from(in_order, readings), has_clear_steps(in_order)
+  require adds_up(start_km, in_order, passed)
+  require every i in 0..in_order.size { in_order[i].km >= shown_before(start_km, in_order, i) }
+
+  claim is_history(passed, start_km, readings)
+
+  prove every i in 0..in_order.size { passed[i].is_for(in_order[i], start_km, readings) } by {
+    steps_cancel_out(start_km, in_order, passed, i)
+    driven_by_position(start_km, readings, in_order, i)
+  }
+
+  prove is_in_order(passed)
+}
+
+proof fn steps_cancel_out(start_km: Int, readings: [Reading], passed: [Milestone], at: Int) {
+  require adds_up(start_km, readings, passed), 0 <= at < readings.size
+
+  claim passed[at].driven_km
+    == readings[at].km - start_km + readings[..at].sum(other => other.km_taken_off())
+
+  if at > 0 { steps_cancel_out(start_km, readings, passed, at - 1) }
+}
+
+// A replacement has its day to itself, so those of earlier days are those that are sorted earlier.
+proof fn driven_by_position(start_km: Int, readings: [Reading], in_order: [Reading], at: Int) {
+  require is_sorted_from(in_order, readings), has_clear_steps(in_order), 0 <= at < in_order.size
+
+  claim driven_by(in_order[at], start_km, readings)
+    == in_order[at].km - start_km + in_order[..at].sum(other => other.km_taken_off())
+
+  date = in_order[at].date
+  prove every i in 0..at {
+    in_order[i].date < date or in_order[i].new_odometer_km is none
+  } by {
+    prove in_order[i].date <= in_order[i + 1].date <= date
+    prove not is_unclear(in_order[i], in_order[i + 1])
+  }
+
+  prove in_order[at..].sum(other => other.km_taken_off_before(date)) == 0
+  prove in_order[..at].sum(other => other.km_taken_off())
+    == in_order[..at].sum(other => other.km_taken_off_before(date))
+  permutation_sum(in_order, readings, other => other.km_taken_off_before(date))
+}

@@ -57,6 +57,18 @@ pub fn Fleet.review(self, date: Date) -> List<Finding> {
   }
 
   claim if succeeds {
+    every i in 0..result.size {
+      @follows_readings(@contracts[i], date, result[i].projected_km)
+    }
+  }
+
+  claim if succeeds {
+    every i in 0..result.size {
+      erases_no_distance(@contracts[i], date, result[i].projected_km)
+    }
+  }
+
+  claim if succeeds {
     every i in 0..result.size { follows_band(@contracts[i], result[i]) }
   }
 
@@ -165,6 +177,26 @@ pub fn Fleet.settle(edit self, date: Date) -> List<Finding> {
   findings
 }
 
+// The projection is the one that all of the contract's readings and its own plan give.
+pub spec fn Fleet.follows_readings(
+  self,
+  contract: Contract,
+  date: Date,
+  projected_km: Km?,
+) -> Bool {
+  plan = @plans.get(contract.plan) else return false
+  history = odometer.history(contract.start_odometer_km, contract.readings)
+  projected_km == projection.expected_km(contract.term, history, date, plan.min_history_days)
+}
+
+// Whatever the pace, a projection can't contradict a reading from on or before the review.
+pub spec fn erases_no_distance(contract: Contract, date: Date, projected_km: Km?) -> Bool {
+  km = projected_km else return true
+  every (day, driven_km) in odometer.history(contract.start_odometer_km, contract.readings) {
+    day > date or projection.is_consistent(km, contract.term, day, driven_km)
+  }
+}
+
 // A contract is rewritten just when its projection is outside its band, and then to that distance.
 pub spec fn follows_band(contract: Contract, finding: Finding) -> Bool {
   if finding.projected_km is some(km) and not is_in_band(contract.band, contract.agreed_km(), km) {
@@ -241,6 +273,9 @@ fn Fleet.plan_for(self, contract: Contract) -> Plan {
 }
 
 fn Fleet.project(self, contract: Contract, date: Date) -> Km? {
+  claim if succeeds { @follows_readings(contract, date, result) }
+  claim if succeeds { erases_no_distance(contract, date, result) }
+
   min_days = @plan_for(contract).min_history_days
   milestones = odometer.milestones(
     contract.term.start, contract.start_odometer_km, contract.readings,
@@ -248,6 +283,13 @@ fn Fleet.project(self, contract: Contract, date: Date) -> Km? {
     fail bad(contract, :bad_readings(problem))
   }
 
+  proof projection.order_is_ignored(
+    contract.term,
+    odometer.as_points(milestones),
+    odometer.history(contract.start_odometer_km, contract.readings),
+    date,
+    min_days,
+  )
   projected = try projection.project(contract.term, milestones, date, min_days)
   km = Km.of(projected) else fail bad(contract, :projection_too_large)
   km

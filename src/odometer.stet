@@ -41,21 +41,16 @@ spec fn Reading.km_taken_off_before(self, date: Date) -> Int {
 
 spec fn Reading.km_taken_off(self) -> Int { @km - (@new_odometer_km else @km) }
 
-pub spec fn Milestone.is_for(self, reading: Reading, start_km: Int, readings: [Reading]) -> Bool {
-  @date == reading.date and @driven_km == driven_by(reading, start_km, readings)
+// Each reading's date, and the distance driven by then.
+pub spec fn history(start_km: Int, readings: [Reading]) -> [(Date, Int)] {
+  readings.map(reading => (reading.date, driven_by(reading, start_km, readings)))
 }
 
-// Each reading has its milestone, there are no others, and neither time nor distance goes backward.
-pub spec fn is_history(passed: [Milestone], start_km: Int, readings: [Reading]) -> Bool {
-  (every reading in readings {
-    any milestone in passed { milestone.is_for(reading, start_km, readings) }
-  })
-    and (every milestone in passed {
-      any reading in readings { milestone.is_for(reading, start_km, readings) }
-    })
-    and is_in_order(passed)
+pub spec fn as_points(passed: [Milestone]) -> [(Date, Int)] {
+  passed.map(milestone => (milestone.date, milestone.driven_km))
 }
 
+// Neither time nor distance goes backward.
 pub spec fn is_in_order(passed: [Milestone]) -> Bool {
   every j in 0..passed.size {
     passed[j].driven_km >= 0 and every i in 0..j {
@@ -72,7 +67,9 @@ pub fn milestones(start: Date, start_km: Km, readings: [Reading]) -> List<Milest
     every i in 1..result.size { result[i - 1].driven_km <= result[i].driven_km }
   }
 
-  claim if succeeds { is_history(result, start_km, readings) }
+  claim if succeeds {
+    is_in_order(result) and is_permutation(as_points(result), history(start_km, readings))
+  }
 
   in_order = readings.sorted_by(reading => (reading.date, reading.km))
   check_dates(start, in_order)

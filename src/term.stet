@@ -9,6 +9,9 @@ pub data Term { start: Date, months: Months }
 
 // The first day that the contract no longer covers.
 pub fn Term.end(self) -> Date {
+  claim never panics
+  claim result == @start.plus_months(@months) and result > @start
+
   @start.plus_months(@months) else panic("a term ends inside the calendar")
 }
 

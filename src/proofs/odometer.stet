@@ -20,14 +20,18 @@ proof fn steps_make_a_history(
   require adds_up(start_km, in_order, passed)
   require every i in 0..in_order.size { in_order[i].km >= shown_before(start_km, in_order, i) }
 
-  claim is_history(passed, start_km, readings)
+  claim is_in_order(passed) and is_permutation(as_points(passed), history(start_km, readings))
 
-  prove every i in 0..in_order.size { passed[i].is_for(in_order[i], start_km, readings) } by {
+  prove every i in 0..in_order.size {
+    passed[i].driven_km == driven_by(in_order[i], start_km, readings)
+  } by {
     steps_cancel_out(start_km, in_order, passed, i)
     driven_by_position(start_km, readings, in_order, i)
   }
 
   prove is_in_order(passed)
+  prove as_points(passed)
+    == in_order.map(reading => (reading.date, driven_by(reading, start_km, readings)))
 }
 
 proof fn steps_cancel_out(start_km: Int, readings: [Reading], passed: [Milestone], at: Int) {

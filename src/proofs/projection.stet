@@ -1,0 +1,27 @@
+// Why a walk through sorted milestones finds the two that `expected_km` uses.
+part of projection
+
+proof fn neighbors_of_the_end(term: Term, milestones: [Milestone], date: Date, at: Int) {
+  spec points = odometer.as_points(milestones)
+  spec is_first_left_out = odometer.is_in_order(milestones)
+    and 0 <= at <= milestones.size
+    and (every i in 0..at {
+      milestones[i].date <= date and milestones[i].date < term.end()
+    })
+    and (at == milestones.size or milestones[at].date > date or milestones[at].date >= term.end())
+
+  claim if is_first_left_out { last_inside(term, points, date) == points.get(at - 1) }
+  claim if is_first_left_out {
+    first_after(term, points, date)
+      == if at < points.size and points[at].0 <= date { points.get(at) } else { none }
+  }
+
+  if not is_first_left_out { return }
+  prove every j in 0..points.size {
+    every i in 0..j { points[i] <= points[j] and points[i].0 <= points[j].0 }
+  }
+
+  prove every i in 0..points.size {
+    (points[i].0 <= date and points[i].0 < term.end()) == (i < at)
+  }
+}

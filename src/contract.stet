@@ -134,6 +134,7 @@ pub spec fn Contract.newly_priced_km(self, km: Int, pooled_km: Int) -> Int {
 pub fn Contract.reprice(self, plan: Plan, date: Date, km: Km, offset_km: SignedKm) -> Repricing {
   claim if succeeds {
     result.rewrite.date == date
+      and result.rewrite.months_left == @term.bills_after(date)
       and result.rewrite.distance_km == km
       and result.rewrite.pooled_km == @pooled_km() + offset_km
   }

@@ -80,6 +80,10 @@ pub fn Fleet.review(self, date: Date) -> List<Finding> {
     every i in 0..result.size { @follows_plan(@contracts[i], result[i]) }
   }
 
+  claim if succeeds {
+    every i in 0..result.size { takes_effect_after(date, @contracts[i], result[i]) }
+  }
+
   // In each pool, what the rewrites give some cars is what they take from others.
   claim if succeeds {
     every pool: Text {
@@ -219,6 +223,12 @@ pub spec fn is_billed_once(contract: Contract, finding: Finding) -> Bool {
     and contract.can_refund(repricing.rewrite)
 }
 
+// The new monthly charge is for just the bills that fall due after the review.
+pub spec fn takes_effect_after(date: Date, contract: Contract, finding: Finding) -> Bool {
+  rewrite = finding.repricing?.rewrite else return true
+  rewrite.date == date and rewrite.months_left == contract.term.bills_after(date)
+}
+
 // A rewrite is priced by the plan that its contract names, and so were the bills before it.
 pub spec fn Fleet.follows_plan(self, contract: Contract, finding: Finding) -> Bool {
   repricing = finding.repricing else return true
@@ -322,7 +332,9 @@ fn Fleet.finding(
     result.projected_km == projected_km and follows_band(contract, result)
   }
 
-  claim if succeeds { @follows_plan(contract, result) }
+  claim if succeeds {
+    @follows_plan(contract, result) and takes_effect_after(date, contract, result)
+  }
 
   claim if succeeds and result.repricing is some(repriced) {
     repriced.rewrite.pooled_km == contract.pooled_km() + offset_km

@@ -1,6 +1,8 @@
 // The months that a contract runs for, and the days on which they're billed.
 import time { Date }
 
+part proofs/term
+
 pub type Months = Int where 1 <= it <= 1200
 pub type MonthsLeft = Int where 0 <= it <= 1200
 
@@ -21,11 +23,22 @@ pub fn Term.days(self) -> Int { time.days_between(@start, @end()) }
 // the month that the term started on, or on the last day of a month that's too short for that.
 pub fn Term.months_left(self, date: Date) -> MonthsLeft {
   claim result <= @months
+  claim result == @bills_after(date)
 
   billing_day = min(@start.day, time.days_in_month(date.year, date.month))
   earlier_months = @start.year_month().months_until(date.year_month())
   billed = if date.day >= billing_day { earlier_months + 1 } else { earlier_months }
 
+  proof count_later_bills(self, date, billed.clamp(0, @months), @months)
+
   // Nothing is billed before the start, or after the last month.
   @months - billed.clamp(0, @months)
+}
+
+pub spec fn Term.bills_after(self, date: Date) -> Int {
+  range_list(0, @months).count(month => @is_billed_after(month, date))
+}
+
+spec fn Term.is_billed_after(self, month: Int, date: Date) -> Bool {
+  0 <= month < @months and @start.plus_months(month) is some(due) and due > date
 }

@@ -1,6 +1,9 @@
 // Refuses records that contradict each other, since billing from them could use a kilometer twice.
 import time { Date }
 import ./contract { Contract }
+import ./term { Term }
+
+part proofs/audit
 
 pub type Inconsistency =
   | overlapping_contracts(car: Text)
@@ -25,15 +28,61 @@ pub Inconsistency is Shown {
 
 // Fails unless these contracts can be reviewed together on this date.
 pub fn check_records(contracts: [Contract], date: Date) {
+  claim succeeds == are_consistent(contracts, date)
+
   check_overlaps(contracts)
   for contract in contracts { check_rewrites(contract, date) }
   check_pools(contracts)
 }
 
+pub spec fn are_consistent(contracts: [Contract], date: Date) -> Bool {
+  has_no_overlap(contracts)
+    and pools_balance(contracts)
+    and every contract in contracts { rewrites_fit(contract, date) }
+}
+
+// No car has two contracts for the same day.
+pub spec fn has_no_overlap(contracts: [Contract]) -> Bool {
+  every j in 0..contracts.size {
+    every i in 0..j {
+      not overlap((contracts[i].car, contracts[i].term), (contracts[j].car, contracts[j].term))
+    }
+  }
+}
+
+spec fn overlap(a: (Text, Term), b: (Text, Term)) -> Bool {
+  a.0 == b.0 and a.1.start < b.1.end() and b.1.start < a.1.end()
+}
+
+// The rewrites are oldest first, none is after the review, and each covers the bills after its
+// date.
+pub spec fn rewrites_fit(contract: Contract, review_date: Date) -> Bool {
+  every at, rewrite in contract.rewrites {
+    (at == 0 or contract.rewrites[at - 1].date <= rewrite.date)
+      and rewrite.date <= review_date
+      and rewrite.months_left == contract.term.bills_after(rewrite.date)
+  }
+}
+
+pub spec fn pools_balance(contracts: [Contract]) -> Bool {
+  (every contract in contracts { contract.pool is not none or contract.pooled_km() == 0 })
+    and every pool: Text { pool_balance(contracts, pool) == 0 }
+}
+
+// What a pool's cars have received, less what they've given.
+pub spec fn pool_balance(contracts: [Contract], pool: Text) -> Int {
+  contracts.sum(contract => if contract.pool == pool { contract.pooled_km() } else { 0 })
+}
+
 fn check_overlaps(contracts: [Contract]) {
+  claim succeeds == has_no_overlap(contracts)
+
   var terms = contracts.map(contract => (contract.car, contract.term))
   terms.sort_by(((car, term)) => (car[..], term.start))
+  proof neighbors_decide(contracts, terms)
   for at in 1..terms.size {
+    invariant every i in 1..at { i >= terms.size or not overlap(terms[i - 1], terms[i]) }
+
     (earlier_car, earlier) = terms[at - 1]
     (car, term) = terms[at]
     if car == earlier_car and term.start < earlier.end() {
@@ -43,6 +92,8 @@ fn check_overlaps(contracts: [Contract]) {
 }
 
 fn check_rewrites(contract: Contract, review_date: Date) {
+  claim succeeds == rewrites_fit(contract, review_date)
+
   for at, rewrite in contract.rewrites {
     is_in_order = at == 0 or contract.rewrites[at - 1].date <= rewrite.date
     if not is_in_order or rewrite.months_left != contract.term.months_left(rewrite.date) {
@@ -57,8 +108,14 @@ fn check_rewrites(contract: Contract, review_date: Date) {
 // A pool goes out of balance if a car takes pooled distance elsewhere, or if one side of an offset
 // is deleted.
 fn check_pools(contracts: [Contract]) {
+  claim succeeds == pools_balance(contracts)
+
   var balances = Map<Text, Int>()
-  for contract in contracts {
+  for at, contract in contracts {
+    invariant every pool: Text {
+      (balances.get(pool) else 0) == pool_balance(contracts[..at], pool)
+    }
+
     if contract.pooled_km() == 0 { continue }
     pool = contract.pool else fail Inconsistency.left_its_pool(contract.car)
     balances.get_or_insert(pool, 0) += contract.pooled_km()

@@ -1,7 +1,7 @@
 // The library's entry point, which reviews a whole fleet's contracts and settles the rewrites.
 import json { Json }
 import time { Date }
-import ./audit
+import ./audit { pool_balance }
 import ./contract { Contract, Repricing, is_in_band }
 import ./odometer
 import ./plan { Plan }
@@ -263,11 +263,6 @@ pub spec fn drawn_km(contract: Contract, finding: Finding) -> Int {
 
 pub spec fn km_received(contract: Contract, finding: Finding, pool: Text) -> Int {
   if contract.pool == pool { drawn_km(contract, finding) } else { 0 }
-}
-
-// What a pool's cars have received, less what they've given.
-pub spec fn pool_balance(contracts: [Contract], pool: Text) -> Int {
-  contracts.sum(contract => if contract.pool == pool { contract.pooled_km() } else { 0 })
 }
 
 pub spec fn is_recorded(before: Contract, finding: Finding, after: Contract) -> Bool {

@@ -59,8 +59,34 @@ pub spec fn is_in_order(passed: [Milestone]) -> Bool {
   }
 }
 
+// No reading is from before the start, each replacement has its day to itself, and no distance is
+// lost from one day to a later one.
+pub spec fn are_sound(start: Date, start_km: Int, readings: [Reading]) -> Bool {
+  opaque
+  has_clear_replacements(readings)
+    and never_runs_backward(start_km, readings)
+    and every reading in readings { reading.date >= start }
+}
+
+spec fn has_clear_replacements(readings: [Reading]) -> Bool {
+  every j in 0..readings.size {
+    every i in 0..j { not is_unclear(readings[i], readings[j]) }
+  }
+}
+
+spec fn never_runs_backward(start_km: Int, readings: [Reading]) -> Bool {
+  every later in readings {
+    driven_by(later, start_km, readings) >= 0 and every earlier in readings {
+      earlier.date >= later.date
+        or driven_by(earlier, start_km, readings) <= driven_by(later, start_km, readings)
+    }
+  }
+}
+
 // Returns a milestone for each reading, oldest first. The readings may come in any order.
 pub fn milestones(start: Date, start_km: Km, readings: [Reading]) -> List<Milestone> {
+  claim succeeds == are_sound(start, start_km, readings)
+
   // No reading is dropped, and the distance driven never falls.
   claim if succeeds { result.size == readings.size }
   claim if succeeds {
@@ -72,6 +98,7 @@ pub fn milestones(start: Date, start_km: Km, readings: [Reading]) -> List<Milest
   }
 
   in_order = readings.sorted_by(reading => (reading.date, reading.km))
+  proof neighbors_decide(start, start_km, readings, in_order)
   check_dates(start, in_order)
   passed = add_up(start_km, in_order)
   proof steps_make_a_history(start_km, readings, in_order, passed)

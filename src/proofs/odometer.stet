@@ -63,3 +63,57 @@ proof fn driven_by_position(start_km: Int, readings: [Reading], in_order: [Readi
     == in_order[..at].sum(other => other.km_taken_off_before(date))
   permutation_sum(in_order, readings, other => other.km_taken_off_before(date))
 }
+
+// Once the readings are sorted, it's enough to compare each with the one before.
+proof fn neighbors_decide(start: Date, start_km: Int, readings: [Reading], in_order: [Reading]) {
+  require is_sorted_from(in_order, readings)
+
+  claim are_sound(start, start_km, readings)
+    == ((in_order.size == 0 or in_order[0].date >= start)
+      and has_clear_steps(in_order)
+      and every i in 0..in_order.size { in_order[i].km >= shown_before(start_km, in_order, i) })
+
+  clear_steps_decide(readings, in_order)
+  if has_clear_steps(in_order) { forward_steps_decide(start_km, readings, in_order) }
+}
+
+proof fn clear_steps_decide(readings: [Reading], in_order: [Reading]) {
+  require is_sorted_from(in_order, readings)
+
+  claim has_clear_replacements(readings) == has_clear_steps(in_order)
+
+  prove has_clear_replacements(readings) == has_clear_replacements(in_order)
+
+  if not has_clear_steps(in_order) { return }
+  prove every j in 0..in_order.size {
+    every i in 0..j { not is_unclear(in_order[i], in_order[j]) }
+  } by {
+    prove in_order[i].date <= in_order[i + 1].date <= in_order[j].date
+    prove in_order[i].date <= in_order[j - 1].date <= in_order[j].date
+    prove not is_unclear(in_order[i], in_order[i + 1])
+      and not is_unclear(in_order[j - 1], in_order[j])
+  }
+}
+
+proof fn forward_steps_decide(start_km: Int, readings: [Reading], in_order: [Reading]) {
+  require is_sorted_from(in_order, readings), has_clear_steps(in_order)
+
+  claim never_runs_backward(start_km, readings)
+    == every i in 0..in_order.size { in_order[i].km >= shown_before(start_km, in_order, i) }
+
+  driven = in_order.map(reading => driven_by(reading, start_km, readings))
+  prove every i in 0..in_order.size {
+    driven[i] - (driven.get(i - 1) else 0) == in_order[i].km - shown_before(start_km, in_order, i)
+  } by {
+    driven_by_position(start_km, readings, in_order, i)
+    if i > 0 { driven_by_position(start_km, readings, in_order, i - 1) }
+  }
+
+  if never_runs_backward(start_km, readings) {
+    prove every i in 0..in_order.size { driven[i] >= (driven.get(i - 1) else 0) }
+  } else if every i in 0..in_order.size { in_order[i].km >= shown_before(start_km, in_order, i) } {
+    prove every j in 0..driven.size {
+      driven[j] >= 0 and every i in 0..j { driven[i] <= driven[j] }
+    }
+  }
+}

@@ -36,6 +36,7 @@ pub fn check_records(contracts: [Contract], date: Date) {
 }
 
 pub spec fn are_consistent(contracts: [Contract], date: Date) -> Bool {
+  opaque
   has_no_overlap(contracts)
     and pools_balance(contracts)
     and every contract in contracts { rewrites_fit(contract, date) }

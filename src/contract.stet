@@ -132,6 +132,7 @@ pub spec fn Contract.newly_priced_km(self, km: Int, pooled_km: Int) -> Int {
 // Prices the contract as if it had been for `km` from the start. `offset_km` is the part of
 // `unsettled_km(km)` that its pool offsets.
 pub fn Contract.reprice(self, plan: Plan, date: Date, km: Km, offset_km: SignedKm) -> Repricing {
+  claim succeeds == @fits_money_limit(plan, date, km, @pooled_km() + offset_km)
   claim if succeeds {
     result.rewrite.date == date
       and result.rewrite.months_left == @term.bills_after(date)
@@ -186,8 +187,24 @@ pub spec fn Contract.is_priced_by(self, plan: Plan, repricing: Repricing) -> Boo
       == plan.cents_to_move(@term.months, @distance_km, km, rewrite.pooled_km)
 }
 
+// Neither the new price nor the catch-up would be above 1,000,000,000.
+pub spec fn Contract.fits_money_limit(
+  self,
+  plan: Plan,
+  date: Date,
+  km: Km,
+  pooled_km: Int,
+) -> Bool {
+  opaque
+  price = @cents_due(plan, km, pooled_km)
+  later_bills = (price / @term.months - @current_charge().units) * @term.bills_after(date)
+  catch_up = price - @cents_billed_in_all(@rewrites) - later_bills
+  price <= 100_000_000_000 and catch_up.abs() <= 100_000_000_000
+}
+
 // If the rewrite's catch-up is a refund, it's no more than has been billed.
 pub spec fn Contract.can_refund(self, rewrite: Rewrite) -> Bool {
+  opaque
   -rewrite.catch_up.units
     <= @cents_billed_in_all(@rewrites) - @current_charge().units * rewrite.months_left
 }

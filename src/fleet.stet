@@ -49,6 +49,12 @@ pub BadContract is Shown {
 
 // Works out what settling on this date would do. Returns a finding for each contract, in order.
 pub fn Fleet.review(self, date: Date) -> List<Finding> {
+  // A fleet is refused if it has a mistake, and otherwise only for a number that's above its limit.
+  claim if succeeds { @is_sound(date) }
+  claim if @is_sound(date) and every contract in @contracts { @fits_limits(contract, date) } {
+    succeeds
+  }
+
   claim if succeeds { result.size == @contracts.size }
   claim if succeeds {
     every i in 0..result.size {
@@ -57,9 +63,7 @@ pub fn Fleet.review(self, date: Date) -> List<Finding> {
   }
 
   claim if succeeds {
-    every i in 0..result.size {
-      @follows_readings(@contracts[i], date, result[i].projected_km)
-    }
+    every i in 0..result.size { result[i].projected_km == @expected_km(@contracts[i], date) }
   }
 
   claim if succeeds {
@@ -119,6 +123,10 @@ pub fn Fleet.review(self, date: Date) -> List<Finding> {
   var findings = List<Finding>()
   for at, contract in @contracts {
     invariant findings.size == at
+    invariant every i in 0..at {
+      findings[i].car == @contracts[i].car and findings[i].agreed_km == @contracts[i].agreed_km()
+    }
+
     invariant every i in 0..at {
       offered_km(@contracts[i], findings[i]) == positions[i].km
         and drawn_km(@contracts[i], findings[i]) == offsets[i].km
@@ -181,20 +189,42 @@ pub fn Fleet.settle(edit self, date: Date) -> List<Finding> {
   findings
 }
 
-// The projection is the one that all of the contract's readings and its own plan give.
-pub spec fn Fleet.follows_readings(
-  self,
-  contract: Contract,
-  date: Date,
-  projected_km: Km?,
-) -> Bool {
+pub spec fn Fleet.is_sound(self, date: Date) -> Bool {
+  audit.are_consistent(@contracts, date) and every contract in @contracts { @can_review(contract) }
+}
+
+// The contract has sound readings, and a plan that still gives the price that was settled.
+pub spec fn Fleet.can_review(self, contract: Contract) -> Bool {
+  opaque
   plan = @plans.get(contract.plan) else return false
+  contract.cents_billed_in_all(contract.rewrites)
+      == contract.cents_due(plan, contract.agreed_km(), contract.pooled_km())
+    and odometer.are_sound(contract.term.start, contract.start_odometer_km, contract.readings)
+}
+
+// The projection is within its limit, and so is any rewrite, however much of it the pool offsets.
+pub spec fn Fleet.fits_limits(self, contract: Contract, date: Date) -> Bool {
+  plan = @plans.get(contract.plan) else return false
+  km = @expected_km(contract, date) else return true
+  if not (0 <= km <= 9_999_999) { return false }
+  offered = contract.newly_priced_km(km, contract.pooled_km())
+  is_in_band(contract.band, contract.agreed_km(), km)
+    or every drawn in min(offered, 0)..=max(offered, 0) {
+      contract.fits_money_limit(plan, date, km, contract.pooled_km() + drawn)
+    }
+}
+
+// The projection that all of the contract's readings and its own plan give.
+pub spec fn Fleet.expected_km(self, contract: Contract, date: Date) -> Int? {
+  opaque
+  plan = try @plans.get(contract.plan)
   history = odometer.history(contract.start_odometer_km, contract.readings)
-  projected_km == projection.expected_km(contract.term, history, date, plan.min_history_days)
+  projection.expected_km(contract.term, history, date, plan.min_history_days)
 }
 
 // Whatever the pace, a projection can't contradict a reading from on or before the review.
 pub spec fn erases_no_distance(contract: Contract, date: Date, projected_km: Km?) -> Bool {
+  opaque
   km = projected_km else return true
   every (day, driven_km) in odometer.history(contract.start_odometer_km, contract.readings) {
     day > date or projection.is_consistent(km, contract.term, day, driven_km)
@@ -225,12 +255,14 @@ pub spec fn is_billed_once(contract: Contract, finding: Finding) -> Bool {
 
 // The new monthly charge is for just the bills that fall due after the review.
 pub spec fn takes_effect_after(date: Date, contract: Contract, finding: Finding) -> Bool {
+  opaque
   rewrite = finding.repricing?.rewrite else return true
   rewrite.date == date and rewrite.months_left == contract.term.bills_after(date)
 }
 
 // A rewrite is priced by the plan that its contract names, and so were the bills before it.
 pub spec fn Fleet.follows_plan(self, contract: Contract, finding: Finding) -> Bool {
+  opaque
   repricing = finding.repricing else return true
   plan = @plans.get(contract.plan) else return false
   contract.is_priced_by(plan, repricing)
@@ -278,7 +310,9 @@ fn Fleet.plan_for(self, contract: Contract) -> Plan {
 }
 
 fn Fleet.project(self, contract: Contract, date: Date) -> Km? {
-  claim if succeeds { @follows_readings(contract, date, result) }
+  claim succeeds
+    == (@can_review(contract) and 0 <= (@expected_km(contract, date) else 0) <= 9_999_999)
+  claim if succeeds { result == @expected_km(contract, date) }
   claim if succeeds { erases_no_distance(contract, date, result) }
 
   min_days = @plan_for(contract).min_history_days
@@ -323,6 +357,16 @@ fn Fleet.finding(
   projected_km: Km?,
   offset_km: SignedKm,
 ) -> Finding {
+  claim if @can_review(contract) and @plans.get(contract.plan) is some(plan) and fails {
+    projected_km is some(km)
+      and not is_in_band(contract.band, contract.agreed_km(), km)
+      and not contract.fits_money_limit(plan, date, km, contract.pooled_km() + offset_km)
+  }
+
+  claim if succeeds {
+    result.car == contract.car and result.agreed_km == contract.agreed_km()
+  }
+
   claim if succeeds {
     result.projected_km == projected_km and follows_band(contract, result)
   }

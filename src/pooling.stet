@@ -94,6 +94,7 @@ pub spec fn is_part_of(part: Position, whole: Position) -> Bool {
 }
 
 pub spec fn is_fair_share(km: Int, whole: Position, positions: [Position]) -> Bool {
+  opaque
   pool = whole.pool else return true
   side_km = total_km(positions, pool, whole.km > 0)
   whole.km == 0 or (km * side_km - whole.km * matchable_km(positions, pool)).abs() < side_km
@@ -121,6 +122,7 @@ pub spec fn matchable_km(positions: [Position], pool: Text) -> Int {
 // has unused distance, they aren't both left with some. If they're on the same side, the same
 // fraction of each is offset, give or take a kilometer.
 pub spec fn is_fair_pair(a_km: Int, a_offset: Int, b_km: Int, b_offset: Int) -> Bool {
+  opaque
   if a_km == 0 or b_km == 0 { return true }
   if (a_km > 0) != (b_km > 0) { return a_offset == a_km or b_offset == b_km }
   (a_offset * b_km - b_offset * a_km).abs() < (a_km + b_km).abs()

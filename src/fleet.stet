@@ -2,12 +2,14 @@
 import json { Json }
 import time { Date }
 import ./audit { pool_balance }
-import ./contract { Contract, Repricing, is_in_band }
+import ./contract { Contract, Repricing, Rewrite, is_in_band }
 import ./odometer
 import ./plan { Plan }
 import ./pooling { Position }
 import ./projection
 import ./units { Km, SignedKm }
+
+part proofs/fleet
 
 pub data Fleet { plans: Map<Text, Plan>, contracts: List<Contract> }
 
@@ -53,6 +55,10 @@ pub fn Fleet.review(self, date: Date) -> List<Finding> {
   claim if succeeds { @is_sound(date) }
   claim if @is_sound(date) and every contract in @contracts { @fits_limits(contract, date) } {
     succeeds
+  }
+
+  claim if @is_settled(date) {
+    succeeds and every finding in result { finding.repricing is none }
   }
 
   claim if succeeds { result.size == @contracts.size }
@@ -161,6 +167,8 @@ pub fn Fleet.settle(edit self, date: Date) -> List<Finding> {
   spec before = old @contracts
 
   claim if fails { identical(self, old self) }
+  claim identical(@plans, old @plans)
+  claim if (old self).review(date) succeeds { succeeds }
   claim if succeeds {
     result == (old self).review(date) and @contracts.size == before.size
   }
@@ -172,6 +180,9 @@ pub fn Fleet.settle(edit self, date: Date) -> List<Finding> {
 
   // No pool gains or loses a kilometer.
   claim every pool: Text { pool_balance(@contracts, pool) == pool_balance(before, pool) }
+
+  // So the next review accepts what's saved, and finds nothing more to bill.
+  claim if succeeds { @is_settled(date) }
 
   findings = @review(date)
   for at, finding in findings {
@@ -186,11 +197,22 @@ pub fn Fleet.settle(edit self, date: Date) -> List<Finding> {
     if finding.repricing is some(repricing) { @contracts[at].rewrites.push(repricing.rewrite) }
   }
 
+  proof nothing_is_left_to_bill(old self, findings, self, date)
   findings
 }
 
 pub spec fn Fleet.is_sound(self, date: Date) -> Bool {
   audit.are_consistent(@contracts, date) and every contract in @contracts { @can_review(contract) }
+}
+
+// The fleet is sound, and none of its projections is outside its band.
+pub spec fn Fleet.is_settled(self, date: Date) -> Bool {
+  @is_sound(date) and every contract in @contracts { @is_up_to_date(contract, date) }
+}
+
+spec fn Fleet.is_up_to_date(self, contract: Contract, date: Date) -> Bool {
+  km = @expected_km(contract, date) else return true
+  0 <= km <= 9_999_999 and is_in_band(contract.band, contract.agreed_km(), km)
 }
 
 // The contract has sound readings, and a plan that still gives the price that was settled.

@@ -9,7 +9,7 @@ import ./pooling { Position }
 import ./projection
 import ./units { Km, SignedKm }
 
-part proofs/fleet
+part fleet_rules, proofs/fleet
 
 pub data Fleet { plans: Map<Text, Plan>, contracts: List<Contract> }
 
@@ -199,130 +199,6 @@ pub fn Fleet.settle(edit self, date: Date) -> List<Finding> {
 
   proof nothing_is_left_to_bill(old self, findings, self, date)
   findings
-}
-
-pub spec fn Fleet.is_sound(self, date: Date) -> Bool {
-  audit.are_consistent(@contracts, date) and every contract in @contracts { @can_review(contract) }
-}
-
-// The fleet is sound, and none of its projections is outside its band.
-pub spec fn Fleet.is_settled(self, date: Date) -> Bool {
-  @is_sound(date) and every contract in @contracts { @is_up_to_date(contract, date) }
-}
-
-spec fn Fleet.is_up_to_date(self, contract: Contract, date: Date) -> Bool {
-  km = @expected_km(contract, date) else return true
-  0 <= km <= 9_999_999 and is_in_band(contract.band, contract.agreed_km(), km)
-}
-
-// The contract has sound readings, and a plan that still gives the price that was settled.
-pub spec fn Fleet.can_review(self, contract: Contract) -> Bool {
-  opaque
-  plan = @plans.get(contract.plan) else return false
-  contract.cents_billed_in_all(contract.rewrites)
-      == contract.cents_due(plan, contract.agreed_km(), contract.pooled_km())
-    and odometer.are_sound(contract.term.start, contract.start_odometer_km, contract.readings)
-}
-
-// The projection is within its limit, and so is any rewrite, however much of it the pool offsets.
-pub spec fn Fleet.fits_limits(self, contract: Contract, date: Date) -> Bool {
-  plan = @plans.get(contract.plan) else return false
-  km = @expected_km(contract, date) else return true
-  if not (0 <= km <= 9_999_999) { return false }
-  offered = contract.newly_priced_km(km, contract.pooled_km())
-  is_in_band(contract.band, contract.agreed_km(), km)
-    or every drawn in min(offered, 0)..=max(offered, 0) {
-      contract.fits_money_limit(plan, date, km, contract.pooled_km() + drawn)
-    }
-}
-
-// The projection that all of the contract's readings and its own plan give.
-pub spec fn Fleet.expected_km(self, contract: Contract, date: Date) -> Int? {
-  opaque
-  plan = try @plans.get(contract.plan)
-  history = odometer.history(contract.start_odometer_km, contract.readings)
-  projection.expected_km(contract.term, history, date, plan.min_history_days)
-}
-
-// Whatever the pace, a projection can't contradict a reading from on or before the review.
-pub spec fn erases_no_distance(contract: Contract, date: Date, projected_km: Km?) -> Bool {
-  opaque
-  km = projected_km else return true
-  every (day, driven_km) in odometer.history(contract.start_odometer_km, contract.readings) {
-    day > date or projection.is_consistent(km, contract.term, day, driven_km)
-  }
-}
-
-// A contract is rewritten just when its projection is outside its band, and then to that distance.
-pub spec fn follows_band(contract: Contract, finding: Finding) -> Bool {
-  if finding.projected_km is some(km) and not is_in_band(contract.band, contract.agreed_km(), km) {
-    finding.repricing is some(repricing) and repricing.rewrite.distance_km == km
-  } else {
-    finding.repricing is none
-  }
-}
-
-// A rewrite pools only distance that's new since the last one, and only if the car has a pool. With
-// it, the contract's bills add up to the new price, and no more is refunded than was billed.
-pub spec fn is_billed_once(contract: Contract, finding: Finding) -> Bool {
-  repricing = finding.repricing else return true
-  moved_km = repricing.rewrite.distance_km - contract.agreed_km()
-  received_km = repricing.rewrite.pooled_km - contract.pooled_km()
-  min(moved_km, 0) <= received_km <= max(moved_km, 0)
-    and (contract.pool is not none or received_km == 0)
-    and contract.cents_billed_in_all(contract.rewrites + [repricing.rewrite])
-      == repricing.new_price.units
-    and contract.can_refund(repricing.rewrite)
-}
-
-// The new monthly charge is for just the bills that fall due after the review.
-pub spec fn takes_effect_after(date: Date, contract: Contract, finding: Finding) -> Bool {
-  opaque
-  rewrite = finding.repricing?.rewrite else return true
-  rewrite.date == date and rewrite.months_left == contract.term.bills_after(date)
-}
-
-// A rewrite is priced by the plan that its contract names, and so were the bills before it.
-pub spec fn Fleet.follows_plan(self, contract: Contract, finding: Finding) -> Bool {
-  opaque
-  repricing = finding.repricing else return true
-  plan = @plans.get(contract.plan) else return false
-  contract.is_priced_by(plan, repricing)
-    and repricing.old_price.units
-      == contract.cents_due(plan, contract.agreed_km(), contract.pooled_km())
-}
-
-// A car that receives distance is still charged for all that it was, and isn't left with a credit.
-// A car that gives some keeps all its credit, and isn't left with a charge. So a kilometer that's
-// been paid for in money is never pooled as well.
-pub spec fn leaves_settled_km_alone(contract: Contract, finding: Finding) -> Bool {
-  rewrite = finding.repricing?.rewrite else return true
-  settled = contract.priced_km(contract.agreed_km(), contract.pooled_km())
-  priced = contract.priced_km(rewrite.distance_km, rewrite.pooled_km)
-  (rewrite.pooled_km <= contract.pooled_km() or priced >= max(settled, 0))
-    and (rewrite.pooled_km >= contract.pooled_km() or priced <= min(settled, 0))
-}
-
-// What a rewrite would newly charge for or credit, if the car had no pool.
-pub spec fn offered_km(contract: Contract, finding: Finding) -> Int {
-  rewrite = finding.repricing?.rewrite else return 0
-  contract.newly_priced_km(rewrite.distance_km, contract.pooled_km())
-}
-
-// What a rewrite takes from the car's pool, or gives to it if it's negative.
-pub spec fn drawn_km(contract: Contract, finding: Finding) -> Int {
-  rewrite = finding.repricing?.rewrite else return 0
-  rewrite.pooled_km - contract.pooled_km()
-}
-
-pub spec fn km_received(contract: Contract, finding: Finding, pool: Text) -> Int {
-  if contract.pool == pool { drawn_km(contract, finding) } else { 0 }
-}
-
-pub spec fn is_recorded(before: Contract, finding: Finding, after: Contract) -> Bool {
-  repricing = finding.repricing else return after == before
-  after == Contract { ..before, rewrites: after.rewrites }
-    and after.rewrites == before.rewrites + [repricing.rewrite]
 }
 
 fn Fleet.plan_for(self, contract: Contract) -> Plan {

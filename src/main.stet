@@ -25,11 +25,16 @@ fn render(findings: List<Finding>, options: Options) -> Text {
 }
 
 fn review(path: Path, date: Date) -> List<Finding> {
+  claim never uses files except [files.read]
+
   json.decode_strict<Fleet>(io.read(path)).review(date)
 }
 
 // The rewrites are saved before they're printed, so that no catch-up can be printed twice.
 fn settle(path: Path, date: Date) -> List<Finding> {
+  claim if succeeds { io.update returned _ }
+  claim never uses files except [io.update]
+
   var findings = List<Finding>()
   io.update(path, contents => {
     saved = contents else fail io.error(path, :missing)
@@ -43,6 +48,10 @@ fn settle(path: Path, date: Date) -> List<Finding> {
 }
 
 fn run(command: Command) -> Text {
+  claim never uses files except [files.read, settle]
+  claim if command is :review(_, _) { settle never called }
+  claim if succeeds and command is :settle(_, _) { settle returned _ }
+
   match command {
     :review(file, options) => render(review(file.path(), options.date), options)
     :settle(file, options) => render(settle(file.path(), options.date), options)
@@ -54,6 +63,9 @@ fn report_error(exit_code: u8, message: Str) -> u8 {
 }
 
 fn main() -> u8 {
+  claim never uses files except [run]
+  claim before io.write_stdout(_) { run returned _ }
+
   command = cli.read<Command>("mileage") catch e { return cli.report(e) }
   output = run(command) catch e {
     return report_error(if e is io.Error(_) { 2 } else { 1 }, "{e}")

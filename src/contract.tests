@@ -59,6 +59,13 @@ test "distance that was charged, credited or pooled isn't offered to the pool ag
   expect low.unsettled_km(100_000) == 20_000
 }
 
+test "a refund above the limit is refused, even if the new price is within it" {
+  plan = Plan { ..sedan(), unused_per_km: 24_000 }
+  contract = Contract { ..signed("a"), monthly_charge: 100_000_000 }
+  expect contract.reprice(plan, day("2025-10-01"), 0, 0).rewrite.catch_up == -1_000_000_000
+  expect contract.reprice(plan, day("2025-11-01"), 0, 0) fails PriceTooLarge {}
+}
+
 test "a price above the limit is refused" {
   contract = Contract { ..signed("a"), monthly_charge: 1_000_000_000 }
   expect contract.reprice(sedan(), day("2025-12-31"), 146_000, 0) fails PriceTooLarge {}

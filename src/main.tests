@@ -3,6 +3,8 @@ import server/scenarios {
   CommandResult, check_all_or_nothing, check_concurrent, read_file, run_command, start_command,
   write_file,
 }
+import ./helpers { day }
+import ./odometer { Reading }
 
 const example: Str = embed "../examples/fleet.json"
 
@@ -37,11 +39,28 @@ test "the JSON report has the library's findings" with scenarios {
   })
 }
 
+test "the JSON report keeps the names that other programs read" with scenarios {
+  with_example(() => {
+    printed = run_command("settle fleet.json --on 2026-01-01 --json").stdout
+    expect printed.starts_with(
+      `[{"car":"TX-101","agreed_km":100000,"projected_km":146000,"repricing":{"rewrite":{`
+        + `"date":"2026-01-01","distance_km":146000,"pooled_km":27000,"catch_up":1137.50,`
+        + `"monthly_charge":387.50,"months_left":11},"adjustment":{"extra_services":3,`
+        + `"extra_tire_changes":1,"charged_km":19000,"amount":2100.00},"old_price":7200.00,`
+        + `"new_price":9300.00}},`
+    )
+    expect printed.ends_with(`"projected_km":104000},{"car":"TX-104","agreed_km":180000}]` + "\n")
+  })
+}
+
 // Reviews the example with a mistake in it, and returns the message that refuses it.
-fn refusal(right: Text, wrong: Text) -> Text {
-  write_file("fleet.json", example.replace(right, wrong))
+// Settling has to refuse it in the same way, and leave the file alone.
+fn refusal(right: Text, wrong: Text, original: Str = example) -> Text {
+  mistaken = original.replace(right, wrong)
+  write_file("fleet.json", mistaken)
   outcome = run_command("review fleet.json --on 2026-01-01")
   expect outcome.exit_code == 1 and outcome.stdout == ""
+  expect run_command(settle_example) == outcome and read_file("fleet.json") == mistaken
   outcome.stderr.trim_prefix("mileage: ").trim_end()
 }
 
@@ -57,6 +76,56 @@ test "a mistake in the file is named" with scenarios {
       == `"contracts[3].monthly_charge": must have at most 2 digits after the point`
     expect refusal("2025-12-15", "9999-12-15")
       == `"contracts[3].term": the term has to end by the year 9999`
+  })
+}
+
+test "a contract that can't be worked out is named" with scenarios {
+  with_example(() => {
+    expect refusal(`"sedan": {`, `"van": {`) == "car TX-101: there's no plan named sedan"
+    expect refusal("2025-07-10", "2024-12-31")
+      == "car TX-101: the reading of 2024-12-31 is from before the contract's start"
+    expect refusal("2025-07-10", "2026-01-01")
+      == "car TX-101: the replacement on 2026-01-01 has to be that day's only reading"
+    expect refusal("52000", "5000000") == "car TX-103: the projection is above 9,999,999 km"
+    expect refusal("0.05", "60000")
+      == "car TX-101: the new price or the catch-up is above 1,000,000,000"
+  })
+}
+
+test "a second list of readings can't hide the first" with scenarios {
+  with_example(() => {
+    expect refusal(`52000 }]`, `52000 }], "readings": []`)
+      == `"contracts[2].readings": appears twice`
+  })
+}
+
+test "a number is read up to its limit, and no further" with scenarios {
+  (right, at_limit, too_large, range) = each(
+    ("5100 ", "9999999 ", "10000000 ", "0 to 9999999"),
+    ("345.50", "1000000000", "1000000000.01", "0 to 1000000000"),
+    ("0.02", "1000000", "1000000.0001", "0 to 1000000"),
+    ("7.5", "1000000", "1000000.01", "0 to 1000000"),
+    (": 36 ", ": 1200 ", ": 1201 ", "1 to 1200"),
+  )
+  with_example(() => {
+    write_file("fleet.json", example.replace(right, at_limit))
+    expect run_command("review fleet.json --on 2026-01-01").exit_code == 0
+    expect refusal(right, too_large).ends_with(": must be {range}")
+  })
+}
+
+test "an edit that contradicts a settlement is named" with scenarios {
+  with_example(() => {
+    _ = run_command(settle_example)
+    settled = read_file("fleet.json") else panic("it was just saved")
+    expect refusal("0.0500", "0.0600", settled)
+      == "car TX-101: its plan or its figures have changed since it was settled"
+    expect refusal(`"months_left": 11`, `"months_left": 12`, settled)
+      == "car TX-101: the rewrite of 2026-01-01 is out of order, or doesn't fit the term"
+    expect refusal(`"pool": "city",`, "", settled)
+      == "car TX-101: it has pooled distance, so it has to stay in its pool"
+    expect refusal("-27000", "-28000", settled)
+      == "pool city: what its cars have given and received differs by 1000 km"
   })
 }
 
@@ -94,6 +163,32 @@ test "settle bills once, and its file keeps the whole fleet" with scenarios {
       stderr: "mileage: car TX-101: it was settled on 2026-01-01, which is after this review\n",
     }
   })
+}
+
+test "a later settlement starts from the one in the file" with scenarios {
+  with_example(() => {
+    _ = run_command(settle_example)
+    var taxis = json.decode<Fleet>(read_file("fleet.json") else panic("it was just saved"))
+    taxis.contracts[0].readings.push(Reading { date: day("2027-01-01"), km: 132_000 })
+    taxis.contracts[1].readings.push(Reading { date: day("2027-01-01"), km: 72_000 })
+    write_file("fleet.json", json.encode(taxis))
+
+    // TX-101 pays for 11,000 km more, 2 services and a tire change. TX-102 gives the other 13,000.
+    expect run_command("settle fleet.json --on 2027-01-01").stdout == """
+      car     outcome    agreed km  projected  pooled  services  tires  catch-up  monthly  months left
+      TX-101  rewritten     146000     170000  +40000        +5     +2   1450.00   447.91            0
+      TX-102  rewritten      73000      60000  -40000        -2     -1      0.00   262.50            0
+      TX-103  in band       100000     104000
+      TX-104  too early     180000
+
+      Rewritten: 2 of 4. Total catch-up: 1450.00
+
+      """
+  })
+}
+
+test "any fleet reads back as it was saved" (taxis: Fleet) {
+  expect json.decode_strict<Fleet>(json.pretty(json.encode(taxis))) == taxis
 }
 
 test "settle leaves the file alone if nothing is due" with scenarios {

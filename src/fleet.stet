@@ -128,11 +128,6 @@ pub fn Fleet.review(self, date: Date) -> List<Finding> {
 
   var findings = List<Finding>()
   for at, contract in @contracts {
-    invariant findings.size == at
-    invariant every i in 0..at {
-      findings[i].car == @contracts[i].car and findings[i].agreed_km == @contracts[i].agreed_km()
-    }
-
     invariant every i in 0..at {
       offered_km(@contracts[i], findings[i]) == positions[i].km
         and drawn_km(@contracts[i], findings[i]) == offsets[i].km

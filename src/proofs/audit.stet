@@ -28,7 +28,5 @@ proof fn neighbors_decide(contracts: [Contract], terms: [(Text, Term)]) {
     }
   } by {
     prove terms[i].0 <= terms[i + 1].0 <= terms[j].0
-    prove terms[i + 1].0 == terms[i].0
-    prove terms[i].1.start <= terms[i + 1].1.start <= terms[j].1.start
   }
 }

@@ -39,11 +39,6 @@ proof fn nothing_is_left_to_bill(before: Fleet, findings: [Finding], after: Flee
     )
   }
 
-  prove every i in 0..findings.size {
-    after.contracts[i].car == before.contracts[i].car
-      and after.contracts[i].term == before.contracts[i].term
-  }
-
   prove audit.has_no_overlap(after.contracts)
 }
 
@@ -64,8 +59,6 @@ proof fn one_contract_is_settled(
   claim after.is_up_to_date(settled, date)
   claim audit.rewrites_fit(settled, date)
   claim if contract.pool is none { settled.pooled_km() == contract.pooled_km() }
-
-  prove after.expected_km(settled, date) == before.expected_km(contract, date)
 
   same_bills(contract, settled, settled.rewrites)
 }

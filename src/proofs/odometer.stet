@@ -29,7 +29,6 @@ proof fn steps_make_a_history(
     driven_by_position(start_km, readings, in_order, i)
   }
 
-  prove is_in_order(passed)
   prove as_points(passed)
     == in_order.map(reading => (reading.date, driven_by(reading, start_km, readings)))
 }
@@ -83,16 +82,6 @@ proof fn clear_steps_decide(readings: [Reading], in_order: [Reading]) {
   claim has_clear_replacements(readings) == has_clear_steps(in_order)
 
   prove has_clear_replacements(readings) == has_clear_replacements(in_order)
-
-  if not has_clear_steps(in_order) { return }
-  prove every j in 0..in_order.size {
-    every i in 0..j { not is_unclear(in_order[i], in_order[j]) }
-  } by {
-    prove in_order[i].date <= in_order[i + 1].date <= in_order[j].date
-    prove in_order[i].date <= in_order[j - 1].date <= in_order[j].date
-    prove not is_unclear(in_order[i], in_order[i + 1])
-      and not is_unclear(in_order[j - 1], in_order[j])
-  }
 }
 
 proof fn forward_steps_decide(start_km: Int, readings: [Reading], in_order: [Reading]) {
@@ -106,12 +95,9 @@ proof fn forward_steps_decide(start_km: Int, readings: [Reading], in_order: [Rea
     driven[i] - (driven.get(i - 1) else 0) == in_order[i].km - shown_before(start_km, in_order, i)
   } by {
     driven_by_position(start_km, readings, in_order, i)
-    if i > 0 { driven_by_position(start_km, readings, in_order, i - 1) }
   }
 
-  if never_runs_backward(start_km, readings) {
-    prove every i in 0..in_order.size { driven[i] >= (driven.get(i - 1) else 0) }
-  } else if every i in 0..in_order.size { in_order[i].km >= shown_before(start_km, in_order, i) } {
+  if every i in 0..in_order.size { in_order[i].km >= shown_before(start_km, in_order, i) } {
     prove every j in 0..driven.size {
       driven[j] >= 0 and every i in 0..j { driven[i] <= driven[j] }
     }

@@ -41,8 +41,6 @@ proof fn same_fraction(
 
   claim -(a_km + b_km) < difference < a_km + b_km
 
+  // `matched` cancels out, which leaves only the two rounding errors.
   prove difference * side_km == a_error * b_km - b_error * a_km
-  prove -side_km * b_km < a_error * b_km < side_km * b_km
-  prove -side_km * a_km < b_error * a_km < side_km * a_km
-  prove -(a_km + b_km) * side_km < difference * side_km < (a_km + b_km) * side_km
 }

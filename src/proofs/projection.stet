@@ -15,13 +15,4 @@ proof fn neighbors_of_the_end(term: Term, milestones: [Milestone], date: Date, a
     first_after(term, points, date)
       == if at < points.size and points[at].0 <= date { points.get(at) } else { none }
   }
-
-  if not is_first_left_out { return }
-  prove every j in 0..points.size {
-    every i in 0..j { points[i] <= points[j] and points[i].0 <= points[j].0 }
-  }
-
-  prove every i in 0..points.size {
-    (points[i].0 <= date and points[i].0 < term.end()) == (i < at)
-  }
 }

@@ -3,7 +3,8 @@ import server/scenarios {
   CommandResult, check_all_or_nothing, check_concurrent, read_file, run_command, start_command,
   write_file,
 }
-import ./helpers { day }
+import ./contract { Band, Contract }
+import ./helpers { day, halfway }
 import ./odometer { Reading }
 
 const example: Str = embed "../examples/fleet.json"
@@ -162,6 +163,25 @@ test "settle bills once, and its file keeps the whole fleet" with scenarios {
       exit_code: 1,
       stderr: "mileage: car TX-101: it was settled on 2026-01-01, which is after this review\n",
     }
+  })
+}
+
+test "every rewrite that's printed is saved, even if it moves no money" with scenarios {
+  var taxis = json.decode<Fleet>(example)
+  taxis.contracts = List.filled_by(3, at => {
+    // A car at 50,500 km and one at 49,500 offset each other, with no change in work.
+    Contract {
+      ..halfway("car {at}", each(50_000, 50_500, 49_500), "city"),
+      band: Band { under_percent: 0, over_percent: 0 },
+    }
+  })
+
+  original = json.encode(taxis)
+  findings = taxis.settle(day("2026-01-01"))
+  with_example(() => {
+    write_file("fleet.json", original)
+    expect json.decode<List<Finding>>(run_command("{settle_example} --json").stdout) == findings
+    expect read_file("fleet.json") is some(saved) and json.decode<Fleet>(saved) == taxis
   })
 }
 

@@ -64,6 +64,7 @@ fn report_error(exit_code: u8, message: Str) -> u8 {
 
 fn main() -> u8 {
   claim never uses files except [run]
+  claim never uses Stdout except [io.write_stdout, cli.read, cli.report]
   claim before io.write_stdout(_) { run returned _ }
 
   command = cli.read<Command>("mileage") catch e { return cli.report(e) }

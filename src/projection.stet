@@ -1,6 +1,6 @@
 // Projects the distance that a car will have driven by the end of its term.
 import time { Date }
-import ./odometer { Milestone, Reading }
+import ./odometer { Milestone }
 import ./term { Term }
 
 part proofs/projection

@@ -7,6 +7,7 @@ Each gives the answer that the program takes today.
 - **Is excess measured from the agreed distance, or from the band's edge?** From the agreed distance, since the contract is repriced from the start.
 - **Can a later review pool kilometers that were already charged or credited?** No, they're settled. Only cars that leave their bands in the same review offset each other.
 - **Can a rewrite change the term?** No, only the distance and the charges.
+- **Should a renewal's `start_odometer_km` be checked against the car's earlier contract?** It isn't, since the odometer may have been replaced between the two. So a renewal that's copied with the old start reading charges the first term's distance again, and nothing refuses it.
 
 ## Rules that must always hold
 1. A contract is rewritten only when its projection leaves the agreed band.

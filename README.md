@@ -38,12 +38,28 @@ Start from [examples/fleet.json](examples/fleet.json). Distances are whole kilom
 [src/fleet.stet](src/fleet.stet) has the two calls, `Fleet.review(date)` and `Fleet.settle(date)`. They work on plain records with the fields above, and use no files or clock. [examples/demo.stet](examples/demo.stet) is a whole program that uses them.
 
 ## What's proved
-Of every review that isn't refused:
-- A contract is rewritten exactly when its projection is outside its band. Working out the projection is only tested.
-- In each pool, the kilometers received equal the kilometers given. No car receives more than its agreed distance rises by, or gives more than it falls by, and a car with no pool does neither.
-- Each reading adds just what its own odometer has counted since the one before, so a replacement erases nothing. Putting the readings in order is only tested.
-- Past bills, the catch-up and the charges to come add up to the new price, to the cent, and a refund is never more than was billed. Counting the months billed is only tested.
-- The new price depends only on the signed figures, the plan, the new distance and the distance pooled, so earlier charges never add to it. With the same pooling, less distance never costs more. Each service or tire change is counted exactly when the term reaches it. Turning the counts and kilometers into money is only tested.
-- `Fleet.settle` records exactly the rewrites that it reports. If it's refused, it changes nothing.
+The claims are on `Fleet.review` and `Fleet.settle` themselves, in the terms of [src/fleet_rules.stet](src/fleet_rules.stet). They hold for every fleet and date.
 
-Also only tested: which fleets are refused, which of a car's new kilometers are offered to its pool, that shares are in proportion, the reports, and that the file survives crashes and simultaneous runs. Whole terms are tested against a separate month-by-month bookkeeper. Arithmetic is checked for overflow at run time.
+Of every review that isn't refused:
+- **Distance.** Each projection is just what NOTES.md's rule gives for all of the contract's readings up to the review, in whatever order they come, and its own plan's `min_history_days`. A replacement erases nothing, and a projection is never below a distance that was read inside the term by then.
+- **The band.** A contract is rewritten exactly when its projection is outside its band, and then to that distance.
+- **Pools.** In each pool, the kilometers received equal the kilometers given, and a car with no pool does neither. No car receives more than its agreed distance rises by, or gives more than it falls by. Distance that was charged or credited before, or that only undoes such a charge or credit, isn't pooled. A pool offsets all of the rest that it can, and its cars share in proportion, give or take a kilometer each.
+- **Prices.** The new price follows, to the cent, from the signed figures, the contract's own plan, the new distance and the distance pooled, so earlier charges never add to it. Each service or tire change is counted exactly when the term reaches it. With the same pooling, less distance never costs more.
+- **Bills.** The new monthly charge is the price divided by the months, rounded down, and is for just the bills that fall due after the review. Past bills, the catch-up and the charges to come add up to the new price, to the cent, and a refund is never more than was billed.
+
+Of refusals and settling:
+- A fleet is refused if it has an unknown plan, readings or rewrites that contradict each other or the term, overlapping contracts, a rewrite from after the review, a pool that doesn't balance, or a settled price that its plan no longer gives. Any other is accepted, if its projections are within their limit, and its new prices and catch-ups would be however much is pooled.
+- `Fleet.settle` records exactly the rewrites that it reports, and changes nothing else. If it's refused, it changes nothing. Settling again on the same date is accepted, and bills nothing.
+- The `review` command only reads files. The `settle` command prints its report only once its update of the file has succeeded.
+
+### Where the proofs stop
+- They take the fleet's records as true. If someone deletes the `rewrites` of a car that has pooled nothing, or enters a wrong reading or `start_odometer_km` that contradicts nothing in its contract, the review can't tell. They also suppose that the garage billed what the records say.
+- They're about calls that return. Overflow and indexes are checked at run time, where a failure stops the command before it saves.
+- They rely on the standard library's dates, decimals and sorting, which come with their own claims.
+
+### What's only tested
+- Reading the file, with its limits and unknown fields, and that the command passes its fleet and date to the library and saves the result.
+- The reports, the exit codes, and which car and reason a refusal names.
+- That the file survives crashes and simultaneous runs.
+- Which car gets a pool's odd kilometer.
+- Whole terms on two plans, against a separate month-by-month bookkeeper. That checks the rules that the claims state, as well as the code.

@@ -1,4 +1,5 @@
 import ./helpers { day, days_after }
+import ./units
 
 fn driven(start_km: Km, readings: [Reading]) -> List<Int> {
   milestones(day("2025-01-01"), start_km, readings).map(milestone => milestone.driven_km)
@@ -42,17 +43,17 @@ test "a replacement that is entered twice, or shares its day, is refused" {
 
 data Leg { km: u16, then_fitted_km: u16? }
 
-test "the distance is the sum of the legs, however often the odometer is replaced" (
-  start_km: u16,
-  legs: List<Leg>,
-) {
+fn check_legs(start_km: u16, legs: [Leg]) {
   var readings = List<Reading>(), expected = List<Int>(), dial = Int(start_km), total = 0
   for at, leg in legs {
     dial += leg.km
     total += leg.km
     var reading = Reading { date: days_after(day("2025-01-01"), at), km: dial }
-    if leg.then_fitted_km is some(km) {
-      dial = km
+
+    // An odometer that may not have room for another leg is replaced too.
+    is_nearly_full = dial > units.max_km - 65_535
+    if leg.then_fitted_km is not none or is_nearly_full {
+      dial = leg.then_fitted_km else 0
       reading.new_odometer_km = dial
     }
 
@@ -62,4 +63,15 @@ test "the distance is the sum of the legs, however often the odometer is replace
 
   expect driven(start_km, readings) == expected
   expect driven(start_km, readings.reversed()) == expected
+}
+
+test "the distance is the sum of the legs, however often the odometer is replaced" (
+  start_km: u16,
+  legs: List<Leg>,
+) {
+  check_legs(start_km, legs)
+}
+
+test "that holds for more distance than one odometer can show" {
+  check_legs(0, List.filled(155, Leg { km: 64_605, then_fitted_km: none }))
 }

@@ -55,6 +55,13 @@ spec fn overlap(a: (Text, Term), b: (Text, Term)) -> Bool {
   a.0 == b.0 and a.1.start < b.1.end() and b.1.start < a.1.end()
 }
 
+// Of all the contracts for `earlier`'s car, `later` is the next to start.
+pub spec fn is_renewal(contracts: [Contract], earlier: Contract, later: Contract) -> Bool {
+  earlier.car == later.car and earlier.term.start < later.term.start and every other in contracts {
+    not (other.car == earlier.car and earlier.term.start < other.term.start < later.term.start)
+  }
+}
+
 // The rewrites are oldest first, none is after the review, and each covers the bills after its
 // date.
 pub spec fn rewrites_fit(contract: Contract, review_date: Date) -> Bool {

@@ -78,6 +78,8 @@ pub fn Fleet.review(self, date: Date) -> List<Finding> {
     }
   }
 
+  claim if succeeds { counts_no_km_twice(@contracts, result) }
+
   claim if succeeds {
     every i in 0..result.size { follows_band(@contracts[i], result[i]) }
   }

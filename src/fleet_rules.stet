@@ -54,6 +54,27 @@ pub spec fn erases_no_distance(contract: Contract, date: Date, projected_km: Km?
   }
 }
 
+// No kilometer on a car's odometer is in the projections of both a contract and its renewal.
+pub spec fn counts_no_km_twice(contracts: [Contract], findings: [Finding]) -> Bool {
+  opaque
+  findings.size == contracts.size and every i in 0..findings.size {
+    every j in 0..findings.size {
+      if audit.is_renewal(contracts, contracts[i], contracts[j])
+          and findings[j].projected_km is not none {
+        findings[i].projected_km is some(km) and km <= km_before_renewal(contracts[i], contracts[j])
+      }
+    }
+  }
+}
+
+// The distance from a contract's start to the point on the odometer that its renewal counts from.
+spec fn km_before_renewal(contract: Contract, renewal: Contract) -> Int {
+  replaced = contract.readings.filter(reading => reading.date <= renewal.term.start)
+  renewal.start_odometer_km
+    - contract.start_odometer_km
+    + replaced.sum(reading => reading.km - (reading.new_odometer_km else reading.km))
+}
+
 // A contract is rewritten just when its projection is outside its band, and then to that distance.
 pub spec fn follows_band(contract: Contract, finding: Finding) -> Bool {
   if finding.projected_km is some(km) and not is_in_band(contract.band, contract.agreed_km(), km) {

@@ -48,3 +48,61 @@ test "a replacement that's filed under the old contract can't erase the renewal'
   second = renewal("2027-01-01", 100_000, [reading("2029-01-01", 105_000)])
   expect projections([first, second]) fails Inconsistency(_)
 }
+
+// A month's driving, after which the odometer is read and may be replaced.
+data Leg { km: u16, then_fitted_km: u16? }
+
+type RenewalIndex = Int where 1 <= it <= 2
+type LegIndex = Int where 0 <= it <= 7
+
+type Mistake =
+  | copied_start(RenewalIndex)
+  | mistyped_start(RenewalIndex, u16)
+  | not_read(LegIndex)
+  | filed_under_the_old_contract(LegIndex)
+
+// One car's three contracts, of three months each, as a clerk who made these mistakes enters them.
+fn entered(legs: [Leg; 9], mistakes: [Mistake]) -> List<Contract> {
+  var contracts = List<Contract>(), date = day("2025-01-01"), dial = 0
+  for at, leg in legs {
+    if at % 3 == 0 {
+      term = Term { start: date, months: 3 }
+      contracts.push(Contract { ..signed("a"), term, start_odometer_km: dial })
+    }
+
+    date = date.plus_months(1) else panic("it's in range")
+    dial += leg.km
+    var read = Reading { date, km: dial }
+    if leg.then_fitted_km is some(km) {
+      dial = km
+      read.new_odometer_km = dial
+    } else if mistakes.any(mistake => mistake is :not_read(missed) and missed == at) {
+      continue
+    }
+
+    is_misfiled = mistakes.any(mistake => mistake is :filed_under_the_old_contract(i) and i == at)
+    contracts[if is_misfiled and at >= 3 { at / 3 - 1 } else { at / 3 }].readings.push(read)
+  }
+
+  for mistake in mistakes {
+    match mistake {
+      :copied_start(at) => contracts[at].start_odometer_km = contracts[at - 1].start_odometer_km
+      :mistyped_start(at, km) => contracts[at].start_odometer_km = km
+      else => {}
+    }
+  }
+
+  contracts
+}
+
+test "each kilometer is counted in the term that it was driven in, or the fleet is refused" (
+  legs: [Leg; 9],
+  first: Mistake,
+  second: Mistake?,
+) {
+  driven: List<Km?> = legs.chunks(3).map(term => term.sum(leg => Int(leg.km)))
+  expect projections(entered(legs, [])) == driven
+
+  counted = projections(entered(legs, [first, second else first])) catch _ { return }
+  expect counted == driven
+}

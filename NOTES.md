@@ -7,7 +7,7 @@ Each gives the answer that the program takes today.
 - **Is excess measured from the agreed distance, or from the band's edge?** From the agreed distance, since the contract is repriced from the start.
 - **Can a later review pool kilometers that were already charged or credited?** No, they're settled. Only cars that leave their bands in the same review offset each other.
 - **Can a rewrite change the term?** No, only the distance and the charges.
-- **Should a renewal's `start_odometer_km` be checked against the car's earlier contract?** It isn't, since the odometer may have been replaced between the two. So a renewal that's copied with the old start reading charges the first term's distance again, and nothing refuses it.
+- **Should a renewal's `start_odometer_km` stand in for the old contract's closing reading?** No, the fleet is refused until that reading is entered. The odometer may have been replaced between the two, and a mistyped start would otherwise reprice both contracts.
 
 ## Rules that must always hold
 1. A contract is rewritten only when its projection leaves the agreed band.
@@ -29,6 +29,7 @@ Each gives the answer that the program takes today.
 - An offset is permanent. A car that drives what it gave away has that as excess, and one that doesn't need what it received has that as unused.
 - Distance that only undoes a car's earlier charge or credit is reversed at the same rate, and isn't pooled.
 - One bad contract refuses the whole review. So do an unknown field, a reading before the start, an odometer that runs backward with no replacement, and a replacement that shares its day with another reading.
-- A car may have several contracts if their terms don't overlap.
+- A car may have several contracts if their terms don't overlap, and each one after its first is a renewal. So another vehicle that takes over its name is entered as a replaced odometer.
+- A renewal may start above the closing reading only if that's from an earlier day. Distance between two terms is in neither.
 - A review is refused if it's dated before a recorded rewrite, if an edit to a plan or a contract would change a settled price, or if a pool's offsets no longer balance. So new prices need a new plan, and contracts that have offset each other leave the file together.
 - So that arithmetic can't overflow, a distance is at most 9,999,999 km, a price 1,000,000,000, a price per kilometer or a percentage 1,000,000, and a term 1,200 months.

@@ -34,6 +34,8 @@ Start from [examples/fleet.json](examples/fleet.json). Distances are whole kilom
 | | `readings`? | A `date` and `km` each, in any order. For a replacement, `km` is the old odometer's last reading and `new_odometer_km` is the new one's first |
 | | `rewrites`? | Written by `settle`, with each catch-up and monthly charge |
 
+**To renew a contract,** add another for the same car. Before the renewal's first reading, give the old contract a closing reading, dated from the day that it ends to the day that the renewal starts. The renewal's `start_odometer_km` has to follow from that, and any later readings go in the renewal. If the odometer is replaced between the two terms, record that in the old contract.
+
 ## The library
 [src/fleet.stet](src/fleet.stet) has the two calls, `Fleet.review(date)` and `Fleet.settle(date)`. They work on plain records with the fields above, and use no files or clock. [examples/demo.stet](examples/demo.stet) is a whole program that uses them.
 
@@ -42,13 +44,14 @@ The claims are on `Fleet.review` and `Fleet.settle` themselves, in the terms of 
 
 Of every review that isn't refused:
 - **Distance.** Each projection is just what NOTES.md's rule gives for all of the contract's readings up to the review, in whatever order they come, and its own plan's `min_history_days`. A replacement erases nothing, and a projection is never below a distance that was read inside the term by then.
+- **Renewals.** A contract's projection stops at or before the point on the odometer that its renewal counts from, once the renewal is projected too.
 - **The band.** A contract is rewritten exactly when its projection is outside its band, and then to that distance.
 - **Pools.** In each pool, the kilometers received equal the kilometers given, and a car with no pool does neither. No car receives more than its agreed distance rises by, or gives more than it falls by. Distance that was charged or credited before, or that only undoes such a charge or credit, isn't pooled. A pool offsets all of the rest that it can, and its cars share in proportion, give or take a kilometer each.
 - **Prices.** The new price follows, to the cent, from the signed figures, the contract's own plan, the new distance and the distance pooled, so earlier charges never add to it. Each service or tire change is counted exactly when the term reaches it. With the same pooling, less distance never costs more.
 - **Bills.** The new monthly charge is the price divided by the months, rounded down, and is for just the bills that fall due after the review. Past bills, the catch-up and the charges to come add up to the new price, to the cent, and a refund is never more than was billed.
 
 Of refusals and settling:
-- A fleet is refused if it has an unknown plan, readings or rewrites that contradict each other or the term, overlapping contracts, a rewrite from after the review, a pool that doesn't balance, or a settled price that its plan no longer gives. Any other is accepted, if its projections are within their limit, and its new prices and catch-ups would be however much is pooled.
+- A fleet is refused if it has an unknown plan, readings or rewrites that contradict each other or the term, overlapping contracts, a renewal with readings that doesn't follow from a closing reading, a rewrite from after the review, a pool that doesn't balance, or a settled price that its plan no longer gives. Any other is accepted, if its projections are within their limit, and its new prices and catch-ups would be however much is pooled.
 - `Fleet.settle` records exactly the rewrites that it reports, and changes nothing else. If it's refused, it changes nothing. Settling again on the same date is accepted, and bills nothing.
 - The `review` command only reads files. The `settle` command prints its report only once its update of the file has succeeded.
 

@@ -1,12 +1,16 @@
 // Refuses records that contradict each other, since billing from them could use a kilometer twice.
 import time { Date }
 import ./contract { Contract }
+import ./odometer { Reading }
 import ./term { Term }
 
 part proofs/audit
 
 pub type Inconsistency =
   | overlapping_contracts(car: Text)
+  | no_closing_reading(car: Text, end: Date)
+  | read_after_renewal(car: Text, date: Date)
+  | wrong_start_odometer(car: Text, start: Date)
   | rewrite_out_of_place(car: Text, date: Date)
   | settled_later(car: Text, date: Date)
   | left_its_pool(car: Text)
@@ -16,6 +20,11 @@ pub Inconsistency is Shown {
   fn text(self) -> Text {
     match self {
       :overlapping_contracts(car) => "car {car}: two of its contracts overlap"
+      :no_closing_reading(car, end) =>
+        "car {car}: it's been renewed, so its contract that ends on {end} needs a closing reading"
+      :read_after_renewal(car, date) =>
+        "car {car}: the reading of {date} belongs in its renewal, and not in the old contract"
+      :wrong_start_odometer(car, start) => "car {car}: its start_odometer_km on {start} doesn't follow from the old contract's readings"
       :rewrite_out_of_place(car, date) =>
         "car {car}: the rewrite of {date} is out of order, or doesn't fit the term"
       :settled_later(car, date) => "car {car}: it was settled on {date}, which is after this review"
@@ -31,6 +40,7 @@ pub fn check_records(contracts: [Contract], date: Date) {
   claim succeeds == are_consistent(contracts, date)
 
   check_overlaps(contracts)
+  check_renewals(contracts)
   for contract in contracts { check_rewrites(contract, date) }
   check_pools(contracts)
 }
@@ -38,6 +48,7 @@ pub fn check_records(contracts: [Contract], date: Date) {
 pub spec fn are_consistent(contracts: [Contract], date: Date) -> Bool {
   opaque
   has_no_overlap(contracts)
+    and renewals_connect(contracts)
     and pools_balance(contracts)
     and every contract in contracts { rewrites_fit(contract, date) }
 }
@@ -60,6 +71,31 @@ pub spec fn is_renewal(contracts: [Contract], earlier: Contract, later: Contract
   earlier.car == later.car and earlier.term.start < later.term.start and every other in contracts {
     not (other.car == earlier.car and earlier.term.start < other.term.start < later.term.start)
   }
+}
+
+pub spec fn renewals_connect(contracts: [Contract]) -> Bool {
+  opaque
+  every earlier in contracts {
+    every later in contracts {
+      if is_renewal(contracts, earlier, later) { hands_over(earlier, later) }
+    }
+  }
+}
+
+// Once a renewal has readings, the old contract's last one is from between the two terms, and the
+// renewal counts on from it.
+pub spec fn hands_over(earlier: Contract, renewal: Contract) -> Bool {
+  opaque
+  renewal.readings.size == 0 or any closing in earlier.readings {
+    earlier.term.end() <= closing.date <= renewal.term.start
+      and (every reading in earlier.readings { reading.date <= closing.date })
+      and 0 <= km_between(closing, renewal)
+      and (closing.date < renewal.term.start or km_between(closing, renewal) == 0)
+  }
+}
+
+spec fn km_between(closing: Reading, renewal: Contract) -> Int {
+  renewal.start_odometer_km - (closing.new_odometer_km else closing.km)
 }
 
 // The rewrites are oldest first, none is after the review, and each covers the bills after its
@@ -96,6 +132,52 @@ fn check_overlaps(contracts: [Contract]) {
     if car == earlier_car and term.start < earlier.end() {
       fail Inconsistency.overlapping_contracts(car)
     }
+  }
+}
+
+fn check_renewals(contracts: [Contract]) {
+  claim if has_no_overlap(contracts) { succeeds == renewals_connect(contracts) }
+
+  in_order = contracts.sorted_by(contract => (contract.car[..], contract.term.start))
+  proof neighbors_are_renewals(contracts, in_order)
+  for at in 1..in_order.size {
+    invariant every i in 1..at { i >= in_order.size or connects(in_order[i - 1], in_order[i]) }
+
+    if in_order[at - 1].car == in_order[at].car { check_handover(in_order[at - 1], in_order[at]) }
+  }
+}
+
+// Without a closing reading, the old contract's distance would stay an estimate, which could take
+// in kilometers that the renewal counts too.
+fn check_handover(earlier: Contract, renewal: Contract) {
+  claim succeeds == hands_over(earlier, renewal)
+
+  // A renewal may be entered ahead of time. It counts nothing until it has a reading.
+  if renewal.readings.is_empty() { return }
+
+  last_read = earlier.readings.map(reading => reading.date).max() else earlier.term.start
+  if last_read < earlier.term.end() {
+    fail Inconsistency.no_closing_reading(earlier.car, earlier.term.end())
+  }
+
+  if last_read > renewal.term.start {
+    fail Inconsistency.read_after_renewal(earlier.car, last_read)
+  }
+
+  if not earlier.readings.any(
+    reading => reading.date == last_read and counts_on_from(renewal, reading)
+  ) {
+    fail Inconsistency.wrong_start_odometer(renewal.car, renewal.term.start)
+  }
+}
+
+// A car may be driven between two terms, but only if there's time between them.
+fn counts_on_from(renewal: Contract, closing: Reading) -> Bool {
+  shown_km = closing.new_odometer_km else closing.km
+  if closing.date < renewal.term.start {
+    renewal.start_odometer_km >= shown_km
+  } else {
+    renewal.start_odometer_km == shown_km
   }
 }
 

@@ -156,6 +156,7 @@ pub fn Fleet.review(self, date: Date) -> List<Finding> {
     }
   }
 
+  proof renewals_count_new_km(self, findings, date)
   findings
 }
 

@@ -69,10 +69,10 @@ pub spec fn counts_no_km_twice(contracts: [Contract], findings: [Finding]) -> Bo
 
 // The distance from a contract's start to the point on the odometer that its renewal counts from.
 spec fn km_before_renewal(contract: Contract, renewal: Contract) -> Int {
-  replaced = contract.readings.filter(reading => reading.date <= renewal.term.start)
+  so_far = contract.readings.filter(reading => reading.date <= renewal.term.start)
   renewal.start_odometer_km
     - contract.start_odometer_km
-    + replaced.sum(reading => reading.km - (reading.new_odometer_km else reading.km))
+    + so_far.sum(reading => reading.km_taken_off())
 }
 
 // A contract is rewritten just when its projection is outside its band, and then to that distance.

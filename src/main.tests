@@ -6,6 +6,7 @@ import server/scenarios {
 import ./contract { Band, Contract }
 import ./helpers { day, halfway }
 import ./odometer { Reading }
+import ./term { Term }
 
 const example: Str = embed "../examples/fleet.json"
 
@@ -90,6 +91,26 @@ test "a contract that can't be worked out is named" with scenarios {
     expect refusal("52000", "5000000") == "car TX-103: the projection is above 9,999,999 km"
     expect refusal("0.05", "60000")
       == "car TX-101: the new price or the catch-up is above 1,000,000,000"
+  })
+}
+
+test "a renewal that doesn't follow from the old contract is named" with scenarios {
+  var taxis = json.decode<Fleet>(example)
+  taxis.contracts[2].readings.push(Reading { date: day("2026-12-31"), km: 104_000 })
+  taxis.contracts.push(Contract {
+    ..taxis.contracts[2],
+    term: Term { start: day("2027-01-01"), months: 24 },
+    readings: [Reading { date: day("2027-06-01"), km: 125_000 }],
+  })
+
+  renewed = json.encode(taxis)
+  with_example(() => {
+    expect refusal("2026-12-31", "2026-12-30", renewed)
+      == "car TX-103: it's been renewed, so its contract that ends on 2027-01-01 needs a closing reading"
+    expect refusal("2026-12-31", "2027-01-02", renewed)
+      == "car TX-103: the reading of 2027-01-02 belongs in its renewal, and not in the old contract"
+    expect refusal("2026-12-31", "2027-01-01", renewed)
+      == "car TX-103: its start_odometer_km on 2027-01-01 doesn't follow from the old contract's readings"
   })
 }
 

@@ -39,7 +39,7 @@ spec fn Reading.km_taken_off_before(self, date: Date) -> Int {
   if @date < date { @km_taken_off() } else { 0 }
 }
 
-spec fn Reading.km_taken_off(self) -> Int { @km - (@new_odometer_km else @km) }
+pub spec fn Reading.km_taken_off(self) -> Int { @km - (@new_odometer_km else @km) }
 
 // Each reading's date, and the distance driven by then.
 pub spec fn history(start_km: Int, readings: [Reading]) -> [(Date, Int)] {

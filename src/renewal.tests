@@ -1,5 +1,4 @@
 // Tests of a car that goes from one contract to the next.
-import ./audit { Inconsistency }
 import ./contract { Contract }
 import ./fleet { Fleet }
 import ./helpers { day, sedan, signed }
@@ -31,7 +30,7 @@ fn projections(take contracts: List<Contract>) -> List<Km?> {
 test "a renewal that's copied with the old start can't charge the first term's distance again" {
   first = first_term([reading("2027-01-01", 146_000)])
   second = renewal("2027-01-01", 0, [reading("2029-01-01", 246_000)])
-  expect projections([second, first]) fails Inconsistency(_)
+  expect projections([second, first]) fails :wrong_start_odometer("a", _)
 }
 
 test "a first term can't be left with an estimate that takes in its renewal's distance" {
@@ -39,14 +38,41 @@ test "a first term can't be left with an estimate that takes in its renewal's di
   unread = first_term([reading("2026-01-01", 73_000)])
   read_late = first_term([reading("2026-01-01", 50_000), reading("2027-07-01", 150_000)])
   second = renewal("2027-01-01", 100_000, [reading("2027-07-01", 150_000)])
-  expect projections([unread, second]) fails Inconsistency(_)
-  expect projections([read_late, second]) fails Inconsistency(_)
+  expect projections([unread, second]) fails :no_closing_reading("a", _)
+  expect projections([read_late, second]) fails :read_after_renewal("a", _)
 }
 
 test "a replacement that's filed under the old contract can't erase the renewal's distance" {
   first = first_term([reading("2027-01-01", 100_000), reading("2027-03-01", 110_000, 0)])
   second = renewal("2027-01-01", 100_000, [reading("2029-01-01", 105_000)])
-  expect projections([first, second]) fails Inconsistency(_)
+  expect projections([first, second]) fails :read_after_renewal("a", _)
+}
+
+test "a renewal can be entered ahead of time" {
+  first = first_term([reading("2026-01-01", 73_000)])
+  expect projections([first, renewal("2027-01-01", 0, [])]) == [146_000, none]
+}
+
+test "a renewal starts from the odometer that's in the car" {
+  fitted_km = each(0, 200_000)
+  first = first_term([reading("2027-01-01", 146_000, fitted_km)])
+  readings: List<Reading> = [reading("2029-01-01", fitted_km + 150_000)]
+  expect projections([first, renewal("2027-01-01", fitted_km, readings)]) == [146_000, 150_000]
+  expect projections([first, renewal("2027-01-01", 146_000, readings)]) fails :wrong_start_odometer(
+    "a",
+    _,
+  )
+}
+
+test "a car may be driven between two terms, or have its odometer replaced" {
+  closed = first_term([reading("2027-01-01", 146_000)])
+  expect projections([closed, renewal("2027-03-01", 150_000, [reading("2029-03-01", 250_000)])])
+    == [146_000, 100_000]
+
+  replaced = first_term([reading("2027-01-01", 146_000), reading("2027-02-01", 148_000, 0)])
+  second = renewal("2027-03-01", 2000, [reading("2029-03-01", 102_000)])
+  expect projections([replaced, second]) == [146_000, 100_000]
+  expect projections([closed, second]) fails :wrong_start_odometer("a", _)
 }
 
 // A month's driving, after which the odometer is read and may be replaced.

@@ -30,3 +30,63 @@ proof fn neighbors_decide(contracts: [Contract], terms: [(Text, Term)]) {
     prove terms[i].0 <= terms[i + 1].0 <= terms[j].0
   }
 }
+
+spec fn connects(a: Contract, b: Contract) -> Bool { a.car != b.car or hands_over(a, b) }
+
+proof fn neighbors_are_renewals(contracts: [Contract], in_order: [Contract]) {
+  require is_permutation(in_order, contracts)
+  require every j in 0..in_order.size {
+    every i in 0..j {
+      (in_order[i].car, in_order[i].term.start) <= (in_order[j].car, in_order[j].term.start)
+    }
+  }
+
+  claim if has_no_overlap(contracts) {
+    renewals_connect(contracts)
+      == every at in 1..in_order.size { connects(in_order[at - 1], in_order[at]) }
+  }
+
+  if not has_no_overlap(contracts) { return }
+  permutation_all_pairs(
+    in_order,
+    contracts,
+    (a, b) => not overlap((a.car, a.term), (b.car, b.term)),
+  )
+  prove every j in 0..in_order.size {
+    every i in 0..j {
+      in_order[i].car != in_order[j].car or in_order[i].term.start < in_order[j].term.start
+    }
+  }
+
+  prove every i in 0..in_order.size {
+    every j in 0..in_order.size {
+      is_renewal(in_order, in_order[i], in_order[j])
+        == (j == i + 1 and in_order[i].car == in_order[j].car)
+    }
+  } by {
+    next_to_start(in_order, i, j)
+  }
+
+  prove every a in in_order {
+    every b in in_order { is_renewal(contracts, a, b) == is_renewal(in_order, a, b) }
+  }
+
+  prove renewals_connect(contracts) == renewals_connect(in_order)
+}
+
+proof fn next_to_start(in_order: [Contract], earlier: Int, later: Int) {
+  require 0 <= earlier < in_order.size, 0 <= later < in_order.size
+  require every j in 0..in_order.size {
+    every i in 0..j {
+      in_order[i].car < in_order[j].car
+        or (in_order[i].car == in_order[j].car and in_order[i].term.start < in_order[j].term.start)
+    }
+  }
+
+  claim is_renewal(in_order, in_order[earlier], in_order[later])
+    == (later == earlier + 1 and in_order[earlier].car == in_order[later].car)
+
+  if earlier + 1 < later {
+    prove in_order[earlier].car <= in_order[earlier + 1].car <= in_order[later].car
+  }
+}

@@ -1,4 +1,5 @@
-// Why a fleet that has just been settled is sound, and has every projection inside its band.
+// Why a fleet that has just been settled is sound, and has every projection inside its band, and
+// why a contract's projection stops where its renewal starts.
 part of fleet
 
 spec fn Fleet.is_right(self, contract: Contract, finding: Finding, date: Date) -> Bool {
@@ -67,4 +68,75 @@ proof fn same_bills(a: Contract, b: Contract, rewrites: [Rewrite]) {
   require a.monthly_charge == b.monthly_charge, a.term == b.term
 
   claim a.cents_billed_in_all(rewrites) == b.cents_billed_in_all(rewrites)
+}
+
+proof fn renewals_count_new_km(fleet: Fleet, findings: [Finding], date: Date) {
+  spec contracts = fleet.contracts
+
+  require fleet.is_sound(date), findings.size == contracts.size
+  require every i in 0..findings.size {
+    findings[i].projected_km == fleet.expected_km(contracts[i], date)
+      and erases_no_distance(contracts[i], date, findings[i].projected_km)
+  }
+
+  claim counts_no_km_twice(contracts, findings)
+
+  prove audit.renewals_connect(contracts)
+  prove every i in 0..findings.size {
+    every j in 0..findings.size {
+      if audit.is_renewal(contracts, contracts[i], contracts[j])
+          and findings[j].projected_km is not none {
+        findings[i].projected_km is some(km) and km <= km_before_renewal(contracts[i], contracts[j])
+      }
+    }
+  } by {
+    stops_at_the_closing_reading(fleet, contracts[i], findings[i].projected_km, contracts[j], date)
+  }
+}
+
+proof fn stops_at_the_closing_reading(
+  fleet: Fleet,
+  contract: Contract,
+  projected_km: Km?,
+  renewal: Contract,
+  date: Date,
+) {
+  require fleet.can_review(contract), fleet.can_review(renewal)
+  require projected_km == fleet.expected_km(contract, date),
+    erases_no_distance(contract, date, projected_km)
+
+  claim if audit.hands_over(contract, renewal) and fleet.expected_km(renewal, date) is not none {
+    projected_km is some(km) and km <= km_before_renewal(contract, renewal)
+  }
+
+  if not audit.hands_over(contract, renewal) or fleet.expected_km(renewal, date) is none { return }
+  prove any reading in renewal.readings { reading.date <= date }
+  prove renewal.term.start <= date
+  readings = contract.readings
+  prove readings.filter(reading => reading.date <= renewal.term.start) == readings
+  prove every i in 0..readings.size {
+    if every other in readings { other.date <= readings[i].date } {
+      odometer.driven_by(readings[i], contract.start_odometer_km, readings)
+        == km_before_renewal(contract, renewal)
+          - renewal.start_odometer_km
+          + (readings[i].new_odometer_km else readings[i].km)
+    }
+  } by {
+    odometer.driven_by_the_last(contract.term.start, contract.start_odometer_km, readings, i)
+  }
+
+  history = odometer.history(contract.start_odometer_km, readings)
+  limit_km = km_before_renewal(contract, renewal)
+  prove any i in 0..readings.size {
+    contract.term.end() <= readings[i].date <= date
+      and odometer.driven_by(readings[i], contract.start_odometer_km, readings) <= limit_km
+  }
+
+  prove any i in 0..readings.size {
+    contract.term.end() <= history[i].0 <= date and history[i].1 <= limit_km
+  }
+
+  plan = fleet.plans.get(contract.plan) else return
+  projection.a_finished_term_is_projected(contract.term, history, date, plan.min_history_days)
+  prove projected_km is not none
 }

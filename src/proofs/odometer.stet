@@ -103,3 +103,24 @@ proof fn forward_steps_decide(start_km: Int, readings: [Reading], in_order: [Rea
     }
   }
 }
+
+// By the last day's reading, every replacement has been counted.
+pub proof fn driven_by_the_last(start: Date, start_km: Int, readings: [Reading], at: Int) {
+  require are_sound(start, start_km, readings), 0 <= at < readings.size
+  require every reading in readings { reading.date <= readings[at].date }
+
+  claim driven_by(readings[at], start_km, readings)
+    == (readings[at].new_odometer_km else readings[at].km)
+      - start_km
+      + readings.sum(reading => reading.km_taken_off())
+
+  date = readings[at].date
+  prove every i in 0..readings.size {
+    i == at or readings[i].km_taken_off() == readings[i].km_taken_off_before(date)
+  }
+
+  prove readings[..at].sum(other => other.km_taken_off())
+    == readings[..at].sum(other => other.km_taken_off_before(date))
+  prove readings[at + 1..].sum(other => other.km_taken_off())
+    == readings[at + 1..].sum(other => other.km_taken_off_before(date))
+}

@@ -16,3 +16,14 @@ proof fn neighbors_of_the_end(term: Term, milestones: [Milestone], date: Date, a
       == if at < points.size and points[at].0 <= date { points.get(at) } else { none }
   }
 }
+
+pub proof fn a_finished_term_is_projected(
+  term: Term,
+  points: [(Date, Int)],
+  date: Date,
+  min_days: Int,
+) {
+  claim if any point in points { term.end() <= point.0 <= date } {
+    expected_km(term, points, date, min_days) is not none
+  }
+}

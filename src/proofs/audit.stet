@@ -85,8 +85,4 @@ proof fn next_to_start(in_order: [Contract], earlier: Int, later: Int) {
 
   claim is_renewal(in_order, in_order[earlier], in_order[later])
     == (later == earlier + 1 and in_order[earlier].car == in_order[later].car)
-
-  if earlier + 1 < later {
-    prove in_order[earlier].car <= in_order[earlier + 1].car <= in_order[later].car
-  }
 }

@@ -29,45 +29,9 @@ proof fn nothing_is_left_to_bill(before: Fleet, findings: [Finding], after: Flee
       and after.is_up_to_date(after.contracts[i], date)
       and audit.rewrites_fit(after.contracts[i], date)
       and (after.contracts[i].pool is not none or after.contracts[i].pooled_km() == 0)
-  } by {
-    one_contract_is_settled(
-      before,
-      after,
-      before.contracts[i],
-      findings[i],
-      after.contracts[i],
-      date,
-    )
   }
 
   prove audit.has_no_overlap(after.contracts)
-}
-
-proof fn one_contract_is_settled(
-  before: Fleet,
-  after: Fleet,
-  contract: Contract,
-  finding: Finding,
-  settled: Contract,
-  date: Date,
-) {
-  require identical(before.plans, after.plans),
-    before.can_review(contract),
-    audit.rewrites_fit(contract, date)
-  require before.is_right(contract, finding, date), is_recorded(contract, finding, settled)
-
-  claim after.can_review(settled)
-  claim after.is_up_to_date(settled, date)
-  claim audit.rewrites_fit(settled, date)
-  claim if contract.pool is none { settled.pooled_km() == contract.pooled_km() }
-
-  same_bills(contract, settled, settled.rewrites)
-}
-
-proof fn same_bills(a: Contract, b: Contract, rewrites: [Rewrite]) {
-  require a.monthly_charge == b.monthly_charge, a.term == b.term
-
-  claim a.cents_billed_in_all(rewrites) == b.cents_billed_in_all(rewrites)
 }
 
 proof fn renewals_count_new_km(fleet: Fleet, findings: [Finding], date: Date) {
@@ -81,7 +45,6 @@ proof fn renewals_count_new_km(fleet: Fleet, findings: [Finding], date: Date) {
 
   claim counts_no_km_twice(contracts, findings)
 
-  prove audit.renewals_connect(contracts)
   prove every i in 0..findings.size {
     every j in 0..findings.size {
       if audit.is_renewal(contracts, contracts[i], contracts[j])
@@ -130,10 +93,6 @@ proof fn stops_at_the_closing_reading(
   prove any i in 0..readings.size {
     contract.term.end() <= readings[i].date <= date
       and odometer.driven_by(readings[i], contract.start_odometer_km, readings) <= limit_km
-  }
-
-  prove any i in 0..readings.size {
-    contract.term.end() <= history[i].0 <= date and history[i].1 <= limit_km
   }
 
   plan = fleet.plans.get(contract.plan) else return

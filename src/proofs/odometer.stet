@@ -118,9 +118,4 @@ pub proof fn driven_by_the_last(start: Date, start_km: Int, readings: [Reading],
   prove every i in 0..readings.size {
     i == at or readings[i].km_taken_off() == readings[i].km_taken_off_before(date)
   }
-
-  prove readings[..at].sum(other => other.km_taken_off())
-    == readings[..at].sum(other => other.km_taken_off_before(date))
-  prove readings[at + 1..].sum(other => other.km_taken_off())
-    == readings[at + 1..].sum(other => other.km_taken_off_before(date))
 }

@@ -1,7 +1,7 @@
 // These tests run the real main on a simulated machine.
 import server/scenarios {
-  CommandResult, check_all_or_nothing, check_concurrent, read_file, run_command, start_command,
-  write_file,
+  CommandResult, check_all_or_nothing, check_concurrent, main_host, read_file, run_command,
+  start_command, write_file,
 }
 import ./contract { Band, Contract }
 import ./helpers { day, halfway }
@@ -254,5 +254,14 @@ test "a lost report exits with 3, and the settlement stands" with scenarios {
     process.close_output()
     expect process.wait_for_exit(1m) == 3
     expect run_command(settle_example) == CommandResult { stdout: settled_report }
+  })
+}
+
+test "a settlement whose last sync fails says that it may be in the file" with scenarios {
+  with_example(() => {
+    main_host().edit_disk(disk => disk.syncs_before_failure = 1)
+    outcome = run_command(settle_example)
+    expect outcome.exit_code == 2 and outcome.stdout == "" and read_file("fleet.json") != example
+    expect outcome.stderr.contains("the rewrites may be in the fleet's file")
   })
 }

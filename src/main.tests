@@ -265,3 +265,19 @@ test "a settlement whose last sync fails says that it may be in the file" with s
     expect outcome.stderr.contains("the rewrites may be in the fleet's file")
   })
 }
+
+test "wherever the disk fails, a settlement that's in the file is reported or warned of"
+    with scenarios {
+  with_example(() => {
+    changes_that_work = each(0..12)
+    main_host().edit_disk(disk => disk.failing_changes = [disk.changes_tried + changes_that_work])
+    outcome = run_command(settle_example)
+    is_saved = read_file("fleet.json") != example
+    if outcome.exit_code == 0 {
+      expect is_saved and outcome.stdout == example_report
+    } else {
+      expect outcome.exit_code == 2 and outcome.stdout == ""
+      expect not is_saved or outcome.stderr.contains("the rewrites may be in the fleet's file")
+    }
+  })
+}

@@ -19,6 +19,8 @@ TX-101 is heading 46,000 km over, and TX-102's unused distance covers 27,000 of 
 
 `review` changes nothing. `settle` takes the same arguments and prints the same report, and it also records the rewrites in the file, so that they aren't billed again. `--json` prints the findings as JSON, with the old and new prices. The exit code is 1 if the fleet is refused, 2 for a wrong command line or a file that can't be read or saved, and 3 if the report couldn't be printed.
 
+If `settle` is interrupted, exits with 3 or says that its save failed, look in the file for `rewrites` of that date, and bill any that you haven't yet. Running it again won't print them.
+
 ## The fleet's file
 Start from [examples/fleet.json](examples/fleet.json). Distances are whole kilometers. A field marked ? may be left out.
 

@@ -20,6 +20,15 @@ data Options {
 Command is cli.Cli
 Options is cli.Cli { date as "--on DATE", as_json as "--json" }
 
+// A save can fail after the new file has taken the old one's place.
+data UnconfirmedSave { cause: io.Error }
+
+UnconfirmedSave is Shown {
+  fn text(self) -> Text {
+    "the save failed, but the rewrites may be in the fleet's file, so check it: {@cause}"
+  }
+}
+
 fn render(findings: List<Finding>, options: Options) -> Text {
   if options.as_json { json.encode(findings) + "\n" } else { report.as_table(findings) }
 }
@@ -42,7 +51,10 @@ fn settle(path: Path, date: Date) -> List<Finding> {
     findings = taxis.settle(date)
     if findings.all(finding => finding.repricing is none) { return copy saved }
     concat([json.pretty(json.encode(taxis)), "\n"])
-  })
+  }) catch io.Error(cause) {
+    if findings.all(finding => finding.repricing is none) { fail cause }
+    fail UnconfirmedSave { cause }
+  }
 
   findings
 }
@@ -69,7 +81,7 @@ fn main() -> u8 {
 
   command = cli.read<Command>("mileage") catch e { return cli.report(e) }
   output = run(command) catch e {
-    return report_error(if e is io.Error(_) { 2 } else { 1 }, "{e}")
+    return report_error(if e is io.Error(_) | UnconfirmedSave(_) { 2 } else { 1 }, "{e}")
   }
 
   io.write_stdout(output) catch e {

@@ -262,7 +262,9 @@ test "a settlement whose last sync fails says that it may be in the file" with s
     main_host().edit_disk(disk => disk.syncs_before_failure = 1)
     outcome = run_command(settle_example)
     expect outcome.exit_code == 2 and outcome.stdout == "" and read_file("fleet.json") != example
-    expect outcome.stderr.contains("the rewrites may be in the fleet's file")
+    expect outcome.stderr
+      == "mileage: the save failed, but the rewrites may be in the fleet's file, "
+        + "so check it: \"fleet.json\": the system reported an error\n"
   })
 }
 

@@ -39,7 +39,7 @@ Start from [examples/fleet.json](examples/fleet.json). Distances are whole kilom
 **To renew a contract,** add another for the same car. Before the renewal's first reading, give the old contract a closing reading, dated from the day that it ends to the day that the renewal starts. The renewal's `start_odometer_km` has to follow from that, and any later readings go in the renewal. If the odometer is replaced between the two terms, record that in the old contract.
 
 ## The library
-[src/fleet.stet](src/fleet.stet) has the two calls, `Fleet.review(date)` and `Fleet.settle(date)`. They work on plain records with the fields above, and use no files or clock. [examples/demo.stet](examples/demo.stet) is a whole program that uses them.
+In another Stet project, run `stet add DIR coop/mileage` with this folder as DIR, and then `import coop/mileage`. [mileage.stet](mileage.stet) lists the types, and [src/fleet.stet](src/fleet.stet) has the two calls, `Fleet.review(date)` and `Fleet.settle(date)`. They work on plain records with the fields above, and use no files or clock. They refuse a fleet with a `BadContract` or an `Inconsistency`. [examples/demo.stet](examples/demo.stet) is a whole program that uses them.
 
 ## What's proved
 The claims are on `Fleet.review` and `Fleet.settle` themselves, in the terms of [src/fleet_rules.stet](src/fleet_rules.stet). They hold for every fleet and date.

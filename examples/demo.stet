@@ -1,8 +1,7 @@
 // Uses the library without the command: adds a reading, settles, and lists what to bill.
 import json
+import mileage { Fleet, Reading }
 import time { Date }
-import /src/fleet { Fleet }
-import /src/odometer { Reading }
 
 const example: Str = embed "fleet.json"
 

@@ -107,7 +107,7 @@ pub spec fn Contract.cents_billed_in_all(self, rewrites: [Rewrite]) -> Int {
 // The excess that a rewrite to `km` would newly charge for, or if it's negative, the unused
 // distance that it would newly credit. Only this may be pooled, since the rest is settled, or just
 // undoes an earlier charge or credit.
-pub fn Contract.unsettled_km(self, km: Km) -> SignedKm {
+internal fn Contract.unsettled_km(self, km: Km) -> SignedKm {
   claim min(km - @agreed_km(), 0) <= result <= max(km - @agreed_km(), 0)
   claim result == @newly_priced_km(km, @pooled_km())
 
@@ -131,7 +131,13 @@ pub spec fn Contract.newly_priced_km(self, km: Int, pooled_km: Int) -> Int {
 
 // Prices the contract as if it had been for `km` from the start. `offset_km` is the part of
 // `unsettled_km(km)` that its pool offsets.
-pub fn Contract.reprice(self, plan: Plan, date: Date, km: Km, offset_km: SignedKm) -> Repricing {
+internal fn Contract.reprice(
+  self,
+  plan: Plan,
+  date: Date,
+  km: Km,
+  offset_km: SignedKm,
+) -> Repricing {
   claim succeeds == @fits_money_limit(plan, date, km, @pooled_km() + offset_km)
   claim if succeeds {
     result.rewrite.date == date

@@ -1,7 +1,7 @@
 // The library's entry point, which reviews a whole fleet's contracts and settles the rewrites.
 import json { Json }
 import time { Date }
-import ./audit { pool_balance }
+import ./audit { Inconsistency, pool_balance }
 import ./contract { Contract, Repricing, Rewrite, is_in_band }
 import ./odometer
 import ./plan { Plan }
@@ -50,7 +50,7 @@ pub BadContract is Shown {
 }
 
 // Works out what settling on this date would do. Returns a finding for each contract, in order.
-pub fn Fleet.review(self, date: Date) -> List<Finding> {
+pub fn Fleet.review(self, date: Date) -> List<Finding> fails Inconsistency | BadContract {
   // A fleet is refused if it has a mistake, and otherwise only for a number that's above its limit.
   claim if succeeds { @is_sound(date) }
   claim if @is_sound(date) and every contract in @contracts { @fits_limits(contract, date) } {
@@ -161,7 +161,7 @@ pub fn Fleet.review(self, date: Date) -> List<Finding> {
 }
 
 // Reviews the fleet and records the rewrites, so that later reviews start from them.
-pub fn Fleet.settle(edit self, date: Date) -> List<Finding> {
+pub fn Fleet.settle(edit self, date: Date) -> List<Finding> fails Inconsistency | BadContract {
   spec before = old @contracts
 
   claim if fails { identical(self, old self) }

@@ -35,7 +35,10 @@ test "another program can build a fleet and settle it" {
 test "another program can tell why a fleet is refused" {
   var rolled_back = one_busy_car(), doubled = one_busy_car()
   rolled_back.contracts[0].start_odometer_km = 80_000
-  expect rolled_back.review(new_year) fails BadContract { problem: :bad_readings(:runs_backward(_)), .. }
+  expect rolled_back.review(new_year) fails BadContract {
+    problem: :bad_readings(:runs_backward(_)),
+    ..,
+  }
 
   doubled.contracts.append(one_busy_car().contracts)
   expect doubled.review(new_year) fails Inconsistency.overlapping_contracts("TX-101")

@@ -1,0 +1,46 @@
+// The library as other programs import it. Its two calls are `Fleet.review` and `Fleet.settle`.
+
+pub module
+
+import ./src/audit
+import ./src/contract
+import ./src/fleet
+import ./src/odometer
+import ./src/plan
+import ./src/term
+import ./src/units
+
+// What a fleet is made of.
+pub type Fleet = fleet.Fleet
+pub type Plan = plan.Plan
+pub type Job = plan.Job
+pub type Contract = contract.Contract
+pub type Term = term.Term
+pub type Band = contract.Band
+pub type Reading = odometer.Reading
+pub type Rewrite = contract.Rewrite
+
+// What a review finds.
+pub type Finding = fleet.Finding
+pub type Repricing = contract.Repricing
+pub type Adjustment = plan.Adjustment
+
+// Why a fleet is refused.
+pub type BadContract = fleet.BadContract
+pub type Problem = fleet.Problem
+pub type ReadingProblem = odometer.Problem
+pub type Inconsistency = audit.Inconsistency
+
+// The numbers in those, with their limits.
+pub type Km = units.Km
+pub type SignedKm = units.SignedKm
+pub type Interval = plan.Interval
+pub type Money = units.Money
+pub type Price = units.Price
+pub type SignedPrice = units.SignedPrice
+pub type FineMoney = units.FineMoney
+pub type PricePerKm = units.PricePerKm
+pub type Hundredths = contract.Hundredths
+pub type Percent = contract.Percent
+pub type Months = term.Months
+pub type MonthsLeft = term.MonthsLeft

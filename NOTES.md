@@ -8,6 +8,10 @@ Each gives the answer that the program takes today.
 - **Can a later review pool kilometers that were already charged or credited?** No, they're settled. Only cars that leave their bands in the same review offset each other.
 - **Can a rewrite change the term?** No, only the distance and the charges.
 - **Should a renewal's `start_odometer_km` stand in for the old contract's closing reading?** No, the fleet is refused until that reading is entered. The odometer may have been replaced between the two, and a mistyped start would otherwise reprice both contracts.
+- **Should an offset be undone when neither car needed it?** Only if both come back in the same review. Otherwise one is credited at the unused rate and the other charged at the excess rate. Two of the example's sedans that offset 46,000 km, and then both finish on their signed distance, pay 1,380 more than they signed for.
+- **Should `settle` refuse a date in the future?** It doesn't, as it reads no clock. A slip such as 2062 for 2026 bills the rest of the term as catch-up, and earlier reviews are refused until those rewrites are deleted.
+- **Does `"pool": ""` mean no pool?** No, it's a name like any other, so cars with a blank pool offset each other. It could be refused instead.
+- **Should there be a record of what was billed, apart from the fleet's file?** There's none, so a rewrite that's deleted from it is billed again, unless that unbalances a pool. Nor is there a command that prints a settlement again.
 
 ## Rules that must always hold
 1. A contract is rewritten only when its projection leaves the agreed band.

@@ -58,13 +58,13 @@ Of refusals and settling:
 - The `review` command only reads files. The `settle` command prints its report only once its update of the file has succeeded.
 
 ### Where the proofs stop
-- They take the fleet's records as true. If someone deletes the `rewrites` of a car that has pooled nothing, or enters a wrong reading or `start_odometer_km` that contradicts nothing in its contract, the review can't tell. They also suppose that the garage billed what the records say.
+- They take the fleet's records as true. The review can't tell if someone deletes a contract's last rewrites and its pool still balances, or restores an older copy of the file, so those are billed again. Nor can it tell of a wrong or deleted reading, or a wrong `start_odometer_km`, that contradicts nothing else in the file. A renewal is only checked while the old contract is there, under the same `car`. They also suppose that the garage billed what the records say.
 - They're about calls that return. Overflow and indexes are checked at run time, where a failure stops the command before it saves.
 - They rely on the standard library's dates, decimals and sorting, which come with their own claims.
 
 ### What's only tested
 - Reading the file, with its limits and unknown fields, and that the command passes its fleet and date to the library and saves the result.
 - The reports, the exit codes, and which car and reason a refusal names.
-- That the file survives crashes and simultaneous runs.
+- That the file survives crashes and simultaneous runs, and that a failed save is warned of.
 - Which car gets a pool's odd kilometer.
 - Whole terms on two plans, against a separate month-by-month bookkeeper. That checks the rules that the claims state, as well as the code.

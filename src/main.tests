@@ -1,7 +1,7 @@
 // These tests run the real main on a simulated machine.
 import server/scenarios {
-  CommandResult, check_all_or_nothing, check_concurrent, main_host, read_file, run_command,
-  start_command, write_file,
+  CommandResult, check_all_or_nothing, check_concurrent, main_host, move_clock, read_file,
+  run_command, start_command, write_file,
 }
 import ./contract { Band, Contract }
 import ./helpers { day, halfway }
@@ -281,5 +281,53 @@ test "wherever the disk fails, a settlement that's in the file is reported or wa
       expect outcome.exit_code == 2 and outcome.stdout == ""
       expect not is_saved or outcome.stderr.contains("the rewrites may be in the fleet's file")
     }
+  })
+}
+
+// The commands' clock starts at the test's, so call this just once in a test.
+fn set_clock(now: Moment) { move_clock(now - Clock.now()) }
+
+fn moment(text: Str) -> Moment { time.parse(text) else panic("a test has a bad time") }
+
+fn too_far_ahead(date: Str, today: Str) -> CommandResult {
+  CommandResult {
+    exit_code: 2,
+    stderr: "mileage: can't settle on {date}, which is more than a day after today, {today} in UTC\n",
+  }
+}
+
+test "a mistyped year isn't settled, so the right one still can be" with scenarios {
+  with_example(() => {
+    set_clock(moment("2027-01-09T12:00:00Z"))
+    expect run_command("settle fleet.json --on 2062-01-01{each("", " --json")}")
+      == too_far_ahead("2062-01-01", "2027-01-09")
+    expect read_file("fleet.json") == example
+    expect run_command(settle_example) == CommandResult { stdout: example_report }
+  })
+}
+
+test "settle takes tomorrow but not the day after, all day long" with scenarios {
+  with_example(() => {
+    set_clock(moment("2027-01-09T{each("00:00:00", "23:59:59")}Z"))
+    expect run_command("settle fleet.json --on 2027-01-11")
+      == too_far_ahead("2027-01-11", "2027-01-09")
+    expect read_file("fleet.json") == example
+
+    printed = run_command("settle fleet.json --on 2027-01-10 --json").stdout
+    expect json.decode<List<Finding>>(printed).map(finding => finding.repricing?.rewrite.catch_up)
+      == [2100, -900, none, none]
+  })
+}
+
+test "review and the library still take any date" with scenarios {
+  with_example(() => {
+    set_clock(moment("2027-01-09T12:00:00Z"))
+    outcome = run_command("review fleet.json --on 2062-01-01")
+    expect outcome.exit_code == 0 and outcome.stdout.ends_with("Total catch-up: 1200.00\n")
+
+    var taxis = json.decode<Fleet>(example)
+    _ = taxis.settle(day("2062-01-01"))
+    expect taxis.contracts[0].rewrites.map(rewrite => (rewrite.date, rewrite.catch_up))
+      == [(day("2062-01-01"), 2100)]
   })
 }

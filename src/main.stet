@@ -29,6 +29,11 @@ UnconfirmedSave is Shown {
   }
 }
 
+// No command settles on a date that's later than tomorrow.
+claim before Fleet.settle(_, date) {
+  last Clock.now returned now and date.day_number() <= time.date(now).day_number() + 1
+}
+
 fn render(findings: List<Finding>, options: Options) -> Text {
   if options.as_json { json.encode(findings) + "\n" } else { report.as_table(findings) }
 }

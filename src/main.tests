@@ -4,7 +4,7 @@ import server/scenarios {
   run_command, start_command, write_file,
 }
 import ./contract { Band, Contract }
-import ./helpers { day, halfway }
+import ./helpers { day, days_after, halfway }
 import ./odometer { Reading }
 import ./term { Term }
 
@@ -316,6 +316,30 @@ test "settle takes tomorrow but not the day after, all day long" with scenarios 
     printed = run_command("settle fleet.json --on 2027-01-10 --json").stdout
     expect json.decode<List<Finding>>(printed).map(finding => finding.repricing?.rewrite.catch_up)
       == [2100, -900, none, none]
+  })
+}
+
+type DaysAhead = Int where -400 <= it <= 400
+type SecondOfDay = Int where 0 <= it < 86_400
+
+test "whenever it's run, settle records any date up to tomorrow, and no later one" (
+  days_waited: u16,
+  second: SecondOfDay,
+  days_ahead: DaysAhead,
+) with scenarios {
+  // On any of these dates, TX-101 is due a rewrite.
+  today = days_after(day("2027-12-31"), days_waited)
+  date = days_after(today, days_ahead)
+  with_example(() => {
+    set_clock(today.start_of_day() + 1s * second)
+    outcome = run_command("settle fleet.json --on {date}")
+    saved = read_file("fleet.json") else panic("nothing removes it")
+    if days_ahead <= 1 {
+      expect outcome.exit_code == 0
+      expect json.decode<Fleet>(saved).contracts[0].rewrites.map(rewrite => rewrite.date) == [date]
+    } else {
+      expect outcome == too_far_ahead("{date}", "{today}") and saved == example
+    }
   })
 }
 

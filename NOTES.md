@@ -9,7 +9,6 @@ Each gives the answer that the program takes today.
 - **Can a rewrite change the term?** No, only the distance and the charges.
 - **Should a renewal's `start_odometer_km` stand in for the old contract's closing reading?** No, the fleet is refused until that reading is entered. The odometer may have been replaced between the two, and a mistyped start would otherwise reprice both contracts.
 - **Should an offset be undone when neither car needed it?** Only if both come back in the same review. Otherwise one is credited at the unused rate and the other charged at the excess rate. Two of the example's sedans that offset 46,000 km, and then both finish on their signed distance, pay 1,380 more than they signed for.
-- **Should `settle` refuse a date in the future?** It doesn't, as it reads no clock. A slip such as 2062 for 2026 bills the rest of the term as catch-up, and earlier reviews are refused until those rewrites are deleted.
 - **Does `"pool": ""` mean no pool?** No, it's a name like any other, so cars with a blank pool offset each other. It could be refused instead.
 - **Should there be a record of what was billed, apart from the fleet's file?** There's none, so a rewrite that's deleted from it is billed again, unless that unbalances a pool. Nor is there a command that prints a settlement again.
 
@@ -20,6 +19,7 @@ Each gives the answer that the program takes today.
 4. Distance already settled is never charged again.
 5. What was billed, the catch-up and the monthly charges still to come add up to the new price, to the cent.
 6. The garage never refunds more than it has billed.
+7. The `settle` command never records a rewrite that's dated later than tomorrow, in UTC by the computer's clock.
 
 ## Other rules
 - The projection carries the average daily distance, from the start to the last reading on or before the review, to the end of the term. It's rounded down.
@@ -36,4 +36,5 @@ Each gives the answer that the program takes today.
 - A car may have several contracts if their terms don't overlap, and each one after its first is a renewal. So another vehicle that takes over its name is entered as a replaced odometer.
 - A renewal may start above the closing reading only if that's from an earlier day. Distance between two terms is in neither.
 - A review is refused if it's dated before a recorded rewrite, if an edit to a plan or a contract would change a settled price, or if a pool's offsets no longer balance. So new prices need a new plan, and contracts that have offset each other leave the file together.
+- `settle` checks its date before it reads the file, so a date after tomorrow exits with 2 whatever the fleet holds, even if nothing is due.
 - So that arithmetic can't overflow, a distance is at most 9,999,999 km, a price 1,000,000,000, a price per kilometer or a percentage 1,000,000, and a term 1,200 months.

@@ -17,7 +17,9 @@ Build it with `stet build`, which writes tmp/main.
 
 TX-101 is heading 46,000 km over, and TX-102's unused distance covers 27,000 of that. The other 19,000 km, three services and a tire change add 2,100 to its 7,200 contract. That makes 387.50 a month, and 87.50 to catch up on each of the 13 months already billed. A negative catch-up is a refund. The columns pooled, services and tires count from the contract as it was signed.
 
-`review` changes nothing. `settle` takes the same arguments and prints the same report, and it also records the rewrites in the file, so that they aren't billed again. `--json` prints the findings as JSON, with the old and new prices. The exit code is 1 if the fleet is refused, 2 for a wrong command line or a file that can't be read or saved, and 3 if the report couldn't be printed.
+`review` changes nothing. `settle` takes the same arguments and prints the same report, and it also records the rewrites in the file, so that they aren't billed again. `--json` prints the findings as JSON, with the old and new prices. The exit code is 1 if the fleet is refused, 2 for a wrong command line, a settlement dated after tomorrow or a file that can't be read or saved, and 3 if the report couldn't be printed.
+
+`settle` refuses a date that's more than one day after today's in UTC, by the computer's clock, and leaves the file alone. The extra day is for garages east of Greenwich. **A slip to another past date can't be told from a late settlement,** so it's settled as typed. `review` takes any date, so use it to check a settlement first, or to look ahead.
 
 If `settle` is interrupted, exits with 3 or says that its save failed, look in the file for `rewrites` of that date, and bill any that you haven't yet. Running it again won't print them.
 
@@ -39,7 +41,7 @@ Start from [examples/fleet.json](examples/fleet.json). Distances are whole kilom
 **To renew a contract,** add another for the same car. Before the renewal's first reading, give the old contract a closing reading, dated from the day that it ends to the day that the renewal starts. The renewal's `start_odometer_km` has to follow from that, and any later readings go in the renewal. If the odometer is replaced between the two terms, record that in the old contract.
 
 ## The library
-In another Stet project, run `stet add DIR coop/mileage` with this folder as DIR, and then `import coop/mileage`. [mileage.stet](mileage.stet) lists the types, and [src/fleet.stet](src/fleet.stet) has the two calls, `Fleet.review(date)` and `Fleet.settle(date)`. They work on plain records with the fields above, and use no files or clock. They refuse a fleet with a `BadContract` or an `Inconsistency`. [examples/demo.stet](examples/demo.stet) is a whole program that uses them.
+In another Stet project, run `stet add DIR coop/mileage` with this folder as DIR, and then `import coop/mileage`. [mileage.stet](mileage.stet) lists the types, and [src/fleet.stet](src/fleet.stet) has the two calls, `Fleet.review(date)` and `Fleet.settle(date)`. They work on plain records with the fields above, take any date, and use no files or clock. They refuse a fleet with a `BadContract` or an `Inconsistency`. [examples/demo.stet](examples/demo.stet) is a whole program that uses them.
 
 ## What's proved
 The claims are on `Fleet.review` and `Fleet.settle` themselves, in the terms of [src/fleet_rules.stet](src/fleet_rules.stet). They hold for every fleet and date.
@@ -56,14 +58,16 @@ Of refusals and settling:
 - A fleet is refused if it has an unknown plan, readings or rewrites that contradict each other or the term, overlapping contracts, a renewal with readings that doesn't follow from a closing reading, a rewrite from after the review, a pool that doesn't balance, or a settled price that its plan no longer gives. Any other is accepted, if its projections are within their limit, and its new prices and catch-ups would be however much is pooled.
 - `Fleet.settle` records exactly the rewrites that it reports, and changes nothing else. If it's refused, it changes nothing. Settling again on the same date is accepted, and bills nothing.
 - The `review` command only reads files. The `settle` command prints its report only once its update of the file has succeeded.
+- The command never has the library settle on a date that's more than one day after the date in UTC that it read from the clock.
 
 ### Where the proofs stop
-- They take the fleet's records as true. The review can't tell if someone deletes a contract's last rewrites and its pool still balances, or restores an older copy of the file, so those are billed again. Nor can it tell of a wrong or deleted reading, or a wrong `start_odometer_km`, that contradicts nothing else in the file. A renewal is only checked while the old contract is there, under the same `car`. They also suppose that the garage billed what the records say.
+- They take the fleet's records as true. The review can't tell if someone deletes a contract's last rewrites and its pool still balances, or restores an older copy of the file, so those are billed again. Nor can it tell of a wrong or deleted reading, or a wrong `start_odometer_km`, that contradicts nothing else in the file. A renewal is only checked while the old contract is there, under the same `car`. They also suppose that the garage billed what the records say, and that the computer's clock is right.
 - They're about calls that return. Overflow and indexes are checked at run time, where a failure stops the command before it saves.
 - They rely on the standard library's dates, decimals and sorting, which come with their own claims.
 
 ### What's only tested
 - Reading the file, with its limits and unknown fields, and that the command passes its fleet and date to the library and saves the result.
+- That `settle` takes every date up to tomorrow, and leaves the file alone when it refuses a later one.
 - The reports, the exit codes, and which car and reason a refusal names.
 - That the file survives crashes and simultaneous runs, and that a failed save is warned of.
 - Which car gets a pool's odd kilometer.

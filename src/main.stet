@@ -29,6 +29,14 @@ UnconfirmedSave is Shown {
   }
 }
 
+data FutureDate { date: Date, today: Date }
+
+FutureDate is Shown {
+  fn text(self) -> Text {
+    "can't settle on {@date}, which is more than a day after today, {@today} in UTC"
+  }
+}
+
 // No command settles on a date that's later than tomorrow.
 claim before Fleet.settle(_, date) {
   last Clock.now returned now and date.day_number() <= time.date(now).day_number() + 1
@@ -48,6 +56,10 @@ fn review(path: Path, date: Date) -> List<Finding> {
 fn settle(path: Path, date: Date) -> List<Finding> {
   claim if succeeds { io.update returned _ }
   claim never uses files except [io.update]
+
+  // East of Greenwich, it may be tomorrow already.
+  today = time.date(Clock.now())
+  if time.days_between(today, date) > 1 { fail FutureDate { date, today } }
 
   var findings = List<Finding>()
   io.update(path, contents => {
@@ -86,7 +98,8 @@ fn main() -> u8 {
 
   command = cli.read<Command>("mileage") catch e { return cli.report(e) }
   output = run(command) catch e {
-    return report_error(if e is io.Error(_) | UnconfirmedSave(_) { 2 } else { 1 }, "{e}")
+    exit_code: u8 = if e is io.Error(_) | UnconfirmedSave(_) | FutureDate(_) { 2 } else { 1 }
+    return report_error(exit_code, "{e}")
   }
 
   io.write_stdout(output) catch e {

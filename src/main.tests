@@ -1,7 +1,7 @@
 // These tests run the real main on a simulated machine.
 import server/scenarios {
-  CommandResult, check_all_or_nothing, check_concurrent, main_host, move_clock, read_file,
-  run_command, start_command, write_file,
+  CommandResult, check_all_or_nothing, check_concurrent, checkpoint, main_host, move_clock,
+  read_file, run_command, start_command, write_file,
 }
 import ./contract { Band, Contract }
 import ./helpers { day, days_after, halfway }
@@ -284,8 +284,7 @@ test "wherever the disk fails, a settlement that's in the file is reported or wa
   })
 }
 
-// The commands' clock starts at the test's, so call this just once in a test.
-fn set_clock(now: Moment) { move_clock(now - Clock.now()) }
+fn set_clock(now: Moment) { move_clock(now - Moment.from_ms(checkpoint().at)) }
 
 fn moment(text: Str) -> Moment { time.parse(text) else panic("a test has a bad time") }
 

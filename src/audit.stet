@@ -53,6 +53,19 @@ pub spec fn are_consistent(contracts: [Contract], date: Date) -> Bool {
     and every contract in contracts { rewrites_fit(contract, date) }
 }
 
+// No car or pool is blank or padded.
+pub spec fn names_are_clean(contracts: [Contract]) -> Bool {
+  every contract in contracts {
+    is_clean(contract.car) and if contract.pool is some(pool) { is_clean(pool) }
+  }
+}
+
+spec fn is_clean(name: Str) -> Bool {
+  opaque
+  chars = name.char_list()
+  chars.size > 0 and not chars[0].is_space() and not chars[chars.size - 1].is_space()
+}
+
 // No car has two contracts for the same day.
 pub spec fn has_no_overlap(contracts: [Contract]) -> Bool {
   every j in 0..contracts.size {

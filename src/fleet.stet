@@ -57,6 +57,9 @@ pub fn Fleet.review(self, date: Date) -> List<Finding> fails Inconsistency | Bad
     succeeds
   }
 
+  // Nothing is offset or billed while a name could be taken for another, or for none.
+  claim if succeeds { audit.names_are_clean(@contracts) }
+
   claim if @is_settled(date) {
     succeeds and every finding in result { finding.repricing is none }
   }

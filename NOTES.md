@@ -9,7 +9,6 @@ Each gives the answer that the program takes today.
 - **Can a rewrite change the term?** No, only the distance and the charges.
 - **Should a renewal's `start_odometer_km` stand in for the old contract's closing reading?** No, the fleet is refused until that reading is entered. The odometer may have been replaced between the two, and a mistyped start would otherwise reprice both contracts.
 - **Should an offset be undone when neither car needed it?** Only if both come back in the same review. Otherwise one is credited at the unused rate and the other charged at the excess rate. Two of the example's sedans that offset 46,000 km, and then both finish on their signed distance, pay 1,380 more than they signed for.
-- **Does `"pool": ""` mean no pool?** No, it's a name like any other, so cars with a blank pool offset each other. It could be refused instead.
 - **Should there be a record of what was billed, apart from the fleet's file?** There's none, so a rewrite that's deleted from it is billed again, unless that unbalances a pool. Nor is there a command that prints a settlement again.
 
 ## Rules that must always hold
@@ -20,6 +19,7 @@ Each gives the answer that the program takes today.
 5. What was billed, the catch-up and the monthly charges still to come add up to the new price, to the cent.
 6. The garage never refunds more than it has billed.
 7. The `settle` command never records a rewrite that's dated later than tomorrow, in UTC by the computer's clock.
+8. No distance is offset, and nothing is billed, in a fleet with a blank or padded car or pool.
 
 ## Other rules
 - The projection carries the average daily distance, from the start to the last reading on or before the review, to the end of the term. It's rounded down.
@@ -33,6 +33,7 @@ Each gives the answer that the program takes today.
 - An offset is permanent. A car that drives what it gave away has that as excess, and one that doesn't need what it received has that as unused.
 - Distance that only undoes a car's earlier charge or credit is reversed at the same rate, and isn't pooled.
 - One bad contract refuses the whole review. So do an unknown field, a reading before the start, an odometer that runs backward with no replacement, and a replacement that shares its day with another reading.
+- Names are checked before the other records, and the first contract with a bad one is named, its `car` before its `pool`. A pool that's only white space counts as padded. A plan's name may be any text.
 - A car may have several contracts if their terms don't overlap, and each one after its first is a renewal. So another vehicle that takes over its name is entered as a replaced odometer.
 - A renewal may start above the closing reading only if that's from an earlier day. Distance between two terms is in neither.
 - A review is refused if it's dated before a recorded rewrite, if an edit to a plan or a contract would change a settled price, or if a pool's offsets no longer balance. So new prices need a new plan, and contracts that have offset each other leave the file together.

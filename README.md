@@ -31,12 +31,14 @@ Start from [examples/fleet.json](examples/fleet.json). Distances are whole kilom
 | a plan | `service`, `tires` | A `price` that's due `every_km`, or `every_months`? if that gives more visits in the term |
 | | `excess_per_km`, `unused_per_km` | The charge and the credit for distance that isn't pooled, to four places |
 | | `min_history_days`? | The days from the start that a car's readings must cover before it's projected |
-| a contract | `car`, `plan`, `pool`? | Names, which are compared exactly. A car with no pool is never offset |
+| a contract | `car`, `plan`, `pool`? | Names, which are compared exactly. A car whose `pool` is left out or null has none, and is never offset |
 | | `term`, `distance_km`, `monthly_charge` | What was signed. Leave these alone after a rewrite |
 | | `band` | How far `under_percent` and `over_percent` the projection may be |
 | | `start_odometer_km` | The odometer when the term starts |
 | | `readings`? | A `date` and `km` each, in any order. For a replacement, `km` is the old odometer's last reading and `new_odometer_km` is the new one's first |
 | | `rewrites`? | Written by `settle`, with each catch-up and monthly charge |
+
+**A `car` or a `pool` can't be empty, or begin or end with white space,** as Unicode defines it. Nothing is trimmed, and the fleet is refused until the name is corrected, even if it was settled with that name before. Cars that have already offset each other need the same corrected `pool`, and can't leave it out. Unicode doesn't count a zero-width space or a byte-order mark as white space, so those still make a different name.
 
 **To renew a contract,** add another for the same car. Before the renewal's first reading, give the old contract a closing reading, dated from the day that it ends to the day that the renewal starts. The renewal's `start_odometer_km` has to follow from that, and any later readings go in the renewal. If the odometer is replaced between the two terms, record that in the old contract.
 
@@ -55,7 +57,7 @@ Of every review that isn't refused:
 - **Bills.** The new monthly charge is the price divided by the months, rounded down, and is for just the bills that fall due after the review. Past bills, the catch-up and the charges to come add up to the new price, to the cent, and a refund is never more than was billed.
 
 Of refusals and settling:
-- A fleet is refused if it has an unknown plan, readings or rewrites that contradict each other or the term, overlapping contracts, a renewal with readings that doesn't follow from a closing reading, a rewrite from after the review, a pool that doesn't balance, or a settled price that its plan no longer gives. Any other is accepted, if its projections are within their limit, and its new prices and catch-ups would be however much is pooled.
+- A fleet is refused if it has a car or a pool that's empty or has white space at either end, an unknown plan, readings or rewrites that contradict each other or the term, overlapping contracts, a renewal with readings that doesn't follow from a closing reading, a rewrite from after the review, a pool that doesn't balance, or a settled price that its plan no longer gives. Any other is accepted, if its projections are within their limit, and its new prices and catch-ups would be however much is pooled.
 - `Fleet.settle` records exactly the rewrites that it reports, and changes nothing else. If it's refused, it changes nothing. Settling again on the same date is accepted, and bills nothing.
 - The `review` command only reads files. The `settle` command prints its report only once its update of the file has succeeded.
 - The command never has the library settle on a date that's more than one day after the date in UTC that it read from the clock.
@@ -63,12 +65,13 @@ Of refusals and settling:
 ### Where the proofs stop
 - They take the fleet's records as true. The review can't tell if someone deletes a contract's last rewrites and its pool still balances, or restores an older copy of the file, so those are billed again. Nor can it tell of a wrong or deleted reading, or a wrong `start_odometer_km`, that contradicts nothing else in the file. A renewal is only checked while the old contract is there, under the same `car`. They also suppose that the garage billed what the records say, and that the computer's clock is right.
 - They're about calls that return. Overflow and indexes are checked at run time, where a failure stops the command before it saves.
-- They rely on the standard library's dates, decimals and sorting, which come with their own claims.
+- They rely on the standard library's dates, decimals, sorting and trimming, which come with their own claims.
 
 ### What's only tested
 - Reading the file, with its limits and unknown fields, and that the command passes its fleet and date to the library and saves the result.
 - That `settle` takes every date up to tomorrow, and leaves the file alone when it refuses a later one.
-- The reports, the exit codes, and which car and reason a refusal names.
+- The reports, the exit codes, and which contract and reason a refusal names.
+- That the standard library's white space is the characters that Unicode lists.
 - That the file survives crashes and simultaneous runs, and that a failed save is warned of.
 - Which car gets a pool's odd kilometer.
 - Whole terms on two plans, against a separate month-by-month bookkeeper. That checks the rules that the claims state, as well as the code.

@@ -1,5 +1,7 @@
-// Refuses records that contradict each other, since billing from them could use a kilometer twice.
+// Refuses records that are misnamed or contradict each other, since billing from them could use a
+// kilometer twice.
 import time { Date }
+import unicode
 import ./contract { Contract }
 import ./odometer { Reading }
 import ./term { Term }
@@ -7,6 +9,9 @@ import ./term { Term }
 part proofs/audit
 
 pub type Inconsistency =
+  | bad_car_name(place: Int)  // The contract's place in the list, counting from 1.
+  | empty_pool_name(car: Text)
+  | padded_pool_name(car: Text)
   | overlapping_contracts(car: Text)
   | no_closing_reading(car: Text, end: Date)
   | read_after_renewal(car: Text, date: Date)
@@ -19,6 +24,11 @@ pub type Inconsistency =
 pub Inconsistency is Shown {
   fn text(self) -> Text {
     match self {
+      :bad_car_name(place) =>
+        "contract {place}: its \"car\" is empty, or begins or ends with white space"
+      :empty_pool_name(car) =>
+        "car {car}: its \"pool\" is empty, so leave \"pool\" out if the car has none"
+      :padded_pool_name(car) => "car {car}: its \"pool\" begins or ends with white space"
       :overlapping_contracts(car) => "car {car}: two of its contracts overlap"
       :no_closing_reading(car, end) =>
         "car {car}: it's been renewed, so its contract that ends on {end} needs a closing reading"
@@ -39,6 +49,8 @@ pub Inconsistency is Shown {
 pub fn check_records(contracts: [Contract], date: Date) {
   claim succeeds == are_consistent(contracts, date)
 
+  // This comes first, since the other checks group contracts by their names.
+  check_names(contracts)
   check_overlaps(contracts)
   check_renewals(contracts)
   for contract in contracts { check_rewrites(contract, date) }
@@ -47,7 +59,8 @@ pub fn check_records(contracts: [Contract], date: Date) {
 
 pub spec fn are_consistent(contracts: [Contract], date: Date) -> Bool {
   opaque
-  has_no_overlap(contracts)
+  names_are_clean(contracts)
+    and has_no_overlap(contracts)
     and renewals_connect(contracts)
     and pools_balance(contracts)
     and every contract in contracts { rewrites_fit(contract, date) }
@@ -129,6 +142,26 @@ pub spec fn pools_balance(contracts: [Contract]) -> Bool {
 // What a pool's cars have received, less what they've given.
 pub spec fn pool_balance(contracts: [Contract], pool: Text) -> Int {
   contracts.sum(contract => if contract.pool == pool { contract.pooled_km() } else { 0 })
+}
+
+fn check_names(contracts: [Contract]) {
+  claim succeeds == names_are_clean(contracts)
+
+  for at, contract in contracts {
+    if contract.car.is_empty() or is_padded(contract.car) {
+      fail Inconsistency.bad_car_name(at + 1)
+    }
+
+    pool = contract.pool else continue
+    if pool.is_empty() { fail Inconsistency.empty_pool_name(contract.car) }
+    if is_padded(pool) { fail Inconsistency.padded_pool_name(contract.car) }
+  }
+}
+
+fn is_padded(name: Str) -> Bool {
+  claim is_clean(name) == not (name.is_empty() or result)
+
+  unicode.trim(name) != name
 }
 
 fn check_overlaps(contracts: [Contract]) {

@@ -43,6 +43,16 @@ test "pooled distance can't be taken out of its pool" {
   expect check_records(contracts, day("2026-01-01")) fails :left_its_pool("low")
 }
 
+test "a bad name is reported, and not the imbalance that it causes" {
+  var contracts = pooled_pair()
+  contracts[1].pool = each("city ", " ")
+  expect check_records(contracts, day("2026-01-01")) fails :padded_pool_name("low")
+  contracts[1].car = " low"
+  expect check_records(contracts, day("2026-01-01")) fails :bad_car_name(2)
+  contracts[0].pool = ""
+  expect check_records(contracts, day("2026-01-01")) fails :empty_pool_name("high")
+}
+
 test "deleting the giver's rewrite doesn't free its distance to be given again" {
   var contracts = pooled_pair()
   contracts[1].rewrites.clear()

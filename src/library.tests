@@ -42,4 +42,7 @@ test "another program can tell why a fleet is refused" {
 
   doubled.contracts.append(one_busy_car().contracts)
   expect doubled.review(new_year) fails Inconsistency.overlapping_contracts("TX-101")
+
+  doubled.contracts[1].car = "TX-101 "
+  expect doubled.settle(new_year) fails Inconsistency.bad_car_name(2)
 }

@@ -1,15 +1,7 @@
 # Notes
 
 ## Open questions about the spec
-Each gives the answer that the program takes today.
-- **Does pooling cancel services too?** No. Services and tire changes are counted on each car's own projection, since the garage does that work. Pooling only cancels the charge or credit per kilometer.
-- **Do cars inside their band take part in a pool?** No. Their excess is free and their shortfall earns nothing, so they neither give nor receive.
-- **Is excess measured from the agreed distance, or from the band's edge?** From the agreed distance, since the contract is repriced from the start.
-- **Can a later review pool kilometers that were already charged or credited?** No, they're settled. Only cars that leave their bands in the same review offset each other.
-- **Can a rewrite change the term?** No, only the distance and the charges.
-- **Should a renewal's `start_odometer_km` stand in for the old contract's closing reading?** No, the fleet is refused until that reading is entered. The odometer may have been replaced between the two, and a mistyped start would otherwise reprice both contracts.
-- **Should an offset be undone when neither car needed it?** Only if both come back in the same review. Otherwise one is credited at the unused rate and the other charged at the excess rate. Two of the example's sedans that offset 46,000 km, and then both finish on their signed distance, pay 1,380 more than they signed for.
-- **Should there be a record of what was billed, apart from the fleet's file?** There's none, so a rewrite that's deleted from it is billed again, unless that unbalances a pool. Nor is there a command that prints a settlement again.
+None.
 
 ## Rules that must always hold
 1. A contract is rewritten only when its projection leaves the agreed band.
@@ -25,17 +17,23 @@ Each gives the answer that the program takes today.
 - The projection carries the average daily distance, from the start to the last reading on or before the review, to the end of the term. It's rounded down.
 - Once there's a reading on or after the term's end, the distance is interpolated to the end, and the catch-up settles everything.
 - Both edges of the band are inside it. After a rewrite, the band lies around the new distance.
+- Excess and unused distance count from the agreed distance, and not from the band's edge.
+- A rewrite changes the distance and the charges, and never the term.
 - A month is billed in advance, on the start's day of the month or a shorter month's last day. A charge that's due on or before the review's date counts as billed, even if that date is in the future.
 - The new price is the signed price plus the difference in work and distance, so a discount is kept. It's never below zero.
 - The charge or credit for distance is rounded to the nearest cent, halves away from zero. The monthly charge is rounded down, and the catch-up takes the odd cents.
 - A service or tire change that's due on the term's last kilometer or month counts.
+- Pooling only cancels the charge or credit per kilometer. Services and tire changes are counted on each car's own projection.
+- Only cars that leave their bands in the same review offset each other. A car inside its band neither gives nor receives, and distance that was already charged or credited is never pooled.
 - A pool trades kilometer for kilometer, whatever its cars' plans. The side with more distance shares in proportion, and odd kilometers go to later cars.
-- An offset is permanent. A car that drives what it gave away has that as excess, and one that doesn't need what it received has that as unused.
+- An offset is undone only if both cars come back in the same review. Otherwise a car that drives what it gave away has that as excess, and one that doesn't need what it received has that as unused, each at its own rate.
 - Distance that only undoes a car's earlier charge or credit is reversed at the same rate, and isn't pooled.
 - One bad contract refuses the whole review. So do an unknown field, a reading before the start, an odometer that runs backward with no replacement, and a replacement that shares its day with another reading.
 - Names are checked before the other records, and the first contract with a bad one is named, its `car` before its `pool`. A pool that's only white space counts as padded. A plan's name may be any text.
 - A car may have several contracts if their terms don't overlap, and each one after its first is a renewal. So another vehicle that takes over its name is entered as a replaced odometer.
+- Once a renewal has a reading, the old contract needs its closing reading. The renewal's `start_odometer_km` doesn't stand in for that.
 - A renewal may start above the closing reading only if that's from an earlier day. Distance between two terms is in neither.
 - A review is refused if it's dated before a recorded rewrite, if an edit to a plan or a contract would change a settled price, or if a pool's offsets no longer balance. So new prices need a new plan, and contracts that have offset each other leave the file together.
+- The fleet's file is the only record of what was billed. A rewrite that's deleted from it is billed again, unless that unbalances a pool, and no command prints a settlement again.
 - `settle` checks its date before it reads the file, so a date after tomorrow exits with 2 whatever the fleet holds, even if nothing is due.
 - So that arithmetic can't overflow, a distance is at most 9,999,999 km, a price 1,000,000,000, a price per kilometer or a percentage 1,000,000, and a term 1,200 months.

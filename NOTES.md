@@ -1,7 +1,7 @@
 # Notes
 
 ## Open questions about the spec
-None.
+1. Should a closed contract be tied to the pool that it closed in? For now, one with no match may be moved, and a pool may be renamed. Kilometers that are still waiting go along, and are only matched by later closings.
 
 ## Rules that must always hold
 1. A contract is rewritten only when its projection leaves the agreed band.
@@ -9,9 +9,11 @@ None.
 3. Replacing an odometer never erases distance.
 4. Distance already settled is never charged again.
 5. What was billed, the catch-up and the monthly charges still to come add up to the new price, to the cent.
-6. The garage never refunds more than it has billed.
-7. The `settle` command never records a rewrite that's dated later than tomorrow, in UTC by the computer's clock.
+6. The garage never pays back more than it has billed, rebates included.
+7. No command records a rewrite or a closing that's dated later than tomorrow, in UTC by the computer's clock.
 8. No distance is offset, and nothing is billed, in a fleet with a blank or padded car or pool.
+9. A closed contract's bills add up to its final price, to the cent, and it's never billed again.
+10. Each kilometer that a final price charges or credits is matched at most once, and only within its own pool.
 
 ## Other rules
 - The projection carries the average daily distance, from the start to the last reading on or before the review, to the end of the term. It's rounded down.
@@ -30,10 +32,24 @@ None.
 - Distance that only undoes a car's earlier charge or credit is reversed at the same rate, and isn't pooled.
 - One bad contract refuses the whole review. So do an unknown field, a reading before the start, an odometer that runs backward with no replacement, and a replacement that shares its day with another reading.
 - Names are checked before the other records, and the first contract with a bad one is named, its `car` before its `pool`. A pool that's only white space counts as padded. A plan's name may be any text.
-- A car may have several contracts if their terms don't overlap, and each one after its first is a renewal. So another vehicle that takes over its name is entered as a replaced odometer.
+- A car may have several contracts if their terms don't overlap, counting a closed one up to the day that it ended, and each one after its first is a renewal. So another vehicle that takes over its name is entered as a replaced odometer.
 - Once a renewal has a reading, the old contract needs its closing reading. The renewal's `start_odometer_km` doesn't stand in for that.
 - A renewal may start above the closing reading only if that's from an earlier day. Distance between two terms is in neither.
-- A review is refused if it's dated before a recorded rewrite, if an edit to a plan or a contract would change a settled price, or if a pool's offsets no longer balance. So new prices need a new plan, and contracts that have offset each other leave the file together.
-- The fleet's file is the only record of what was billed. A rewrite that's deleted from it is billed again, unless that unbalances a pool, and no command prints a settlement again.
-- `settle` checks its date before it reads the file, so a date after tomorrow exits with 2 whatever the fleet holds, even if nothing is due.
+- A review is refused if it's dated before a recorded rewrite or closing, if an edit to a plan or a contract would change a settled price, or if a pool's offsets no longer balance. So new prices need a new plan, and contracts that have offset each other leave the file together.
+- The fleet's file is the only record of what was billed. A rewrite or a closing that's deleted from it is billed again, unless that contradicts another record, and no command prints a settlement or a closing again.
+- `settle` and `close` check their date before they read the file, so a date after tomorrow exits with 2 whatever the fleet holds, even if nothing is due.
 - So that arithmetic can't overflow, a distance is at most 9,999,999 km, a price 1,000,000,000, a price per kilometer or a percentage 1,000,000, and a term 1,200 months.
+
+### Closing
+- `close` takes the car's open contract that starts first, wherever it is in the list. It's refused whenever a review on its date would be.
+- An early end is after the term's start, before its end, no later than the closing, and on the day of the contract's last reading. Otherwise the closing needs a reading from the term's end up to its own date.
+- If the day of an early end has several readings, the highest is the distance driven, and a renewal has to count on from that one (rule 4).
+- The months used are those that began before the day that it ended. No minimum history applies.
+- The signed and the agreed distance are scaled by the months used, rounding down. The scaled agreed distance is priced if the distance driven is inside the band around it, and otherwise the distance driven is.
+- The final price is a rewrite's, for a contract of the months used, the scaled signed distance and the signed monthly charge. Pooled kilometers aren't scaled, and no more are pooled. It has the same limit as any price.
+- The final bill is the final price less all that's billed up to and including the closing's date, even for months after it ended.
+- A closing's charged or credited kilometers are matched with the opposite, unmatched ones of its pool's closed contracts, in the list's order. Those may include the same car's earlier contracts. The rest wait.
+- A match earns the charged contract's excess rate less the credited one's unused rate, and isn't made unless that's above zero. Each pair's rebate is rounded to the nearest cent, halves up.
+- A charged contract's rebates stop at its final price. Its kilometers still match after that, and are listed with a rebate of 0.00.
+- A closed contract is never projected or rewritten, and its earlier offsets still count in its pool's balance.
+- A fleet is refused if an edit changes a closing's figures or rebates, adds a reading after an early end, or takes one side of a match out of the list or the pool. So matched contracts leave the file together. Other edits are accepted, such as reordering the list.

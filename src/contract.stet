@@ -95,6 +95,11 @@ pub fn Contract.price(self) -> Money {
   total
 }
 
+// All that's billed up to and including this date, which can't be before the last rewrite.
+pub fn Contract.billed_by(self, date: Date) -> Money {
+  @price() - @current_charge() * @term.months_left(date)
+}
+
 // What the garage bills from the start to the end of the term, if these are the rewrites.
 pub spec fn Contract.cents_billed_in_all(self, rewrites: [Rewrite]) -> Int {
   last = rewrites.last() else return @monthly_charge.units * @term.months

@@ -35,6 +35,14 @@ pub fn Term.months_left(self, date: Date) -> MonthsLeft {
   @months - billed.clamp(0, @months)
 }
 
+// How many of the term's months began before this date.
+pub fn Term.months_begun_before(self, date: Date) -> Months {
+  require date > @start
+
+  eve = date.plus_days(-1) else panic("the start is an earlier day")
+  @months - @months_left(eve)
+}
+
 pub spec fn Term.bills_after(self, date: Date) -> Int {
   range_list(0, @months).count(month => @is_billed_after(month, date))
 }

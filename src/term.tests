@@ -19,3 +19,9 @@ test "the months left are the billing days to come, in short months and leap yea
     expect term.months_left(date) == billing_days.count(due => due > date)
   }
 }
+
+test "a month that begins on the day itself hasn't begun before it" {
+  term = Term { start: day("2025-01-31"), months: 3 }
+  dates = ["2025-02-01", "2025-02-28", "2025-03-01", "2025-03-31", "2025-04-01", "2025-04-30"]
+  expect dates.map(date => term.months_begun_before(day(date))) == [1, 1, 2, 2, 3, 3]
+}

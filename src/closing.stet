@@ -1,0 +1,104 @@
+// The final bill of a contract that has ended, early or at the end of its term.
+import time { Date }
+import ./contract { Contract }
+import ./odometer { Milestone }
+import ./plan { Plan }
+import ./projection
+import ./term { Months }
+import ./units { Km, Money, Price, PricePerKm, max_km }
+
+// Pooled distance isn't scaled, so this can be more than the car has driven.
+pub type ChargedKm = Int where -2 * max_km <= it <= 2 * max_km
+
+pub data Figures {
+  months_used: Months,
+  driven_km: Km,
+  charged_km: ChargedKm,    // Charged as excess, or if it's negative, credited as unused.
+  rate_per_km: PricePerKm,  // What those are priced at, or zero if there are none.
+  final_price: Price,
+  billed: Money,      // All that was billed up to and including the closing's date.
+  final_bill: Money,  // It's a refund if it's negative.
+}
+
+// Why a contract can't be closed.
+pub type Obstacle =
+  | end_outside_term(ended: Date)
+  | end_after_closing(ended: Date)
+  | end_not_last_read(ended: Date)
+  | no_final_reading(end: Date)
+  | distance_too_large
+  | price_too_large
+
+pub Obstacle is Shown {
+  fn text(self) -> Text {
+    match self {
+      :end_outside_term(ended) =>
+        "it can't end early on {ended}, which isn't after its term's start and before its end"
+      :end_after_closing(ended) => "it can't end on {ended}, which is after this closing"
+      :end_not_last_read(ended) =>
+        "it can't end on {ended}, which isn't the day of its last reading"
+      :no_final_reading(end) =>
+        "its term ends on {end}, and it has no reading from then up to this closing"
+      :distance_too_large => "the distance driven is above 9,999,999 km"
+      :price_too_large => "the final price is above 1,000,000,000"
+    }
+  }
+}
+
+// Works out a closing on `date`. The milestones are all of the contract's, oldest first.
+pub fn final_figures(
+  contract: Contract,
+  plan: Plan,
+  milestones: [Milestone],
+  date: Date,
+  early_end: Date?,
+) -> Figures {
+  term = contract.term
+  driven_km = Km.of(distance_driven(contract, milestones, date, early_end))
+    else fail Obstacle.distance_too_large
+
+  months_used = term.months_begun_before(early_end else term.end())
+  signed_km: Km = contract.distance_km * months_used / term.months
+  agreed_km: Km = contract.agreed_km() * months_used / term.months
+  priced_km = if contract.band.allows(agreed_km, driven_km) { agreed_km } else { driven_km }
+
+  adjustment = plan.adjustment(months_used, signed_km, priced_km, contract.pooled_km())
+  final_price = Price.of(max(contract.monthly_charge * months_used + adjustment.amount, 0))
+    else fail Obstacle.price_too_large
+
+  billed = contract.billed_by(date)
+  Figures {
+    months_used,
+    driven_km,
+    charged_km: adjustment.charged_km,
+    rate_per_km: rate_for(plan, adjustment.charged_km),
+    final_price,
+    billed,
+    final_bill: final_price - billed,
+  }
+}
+
+fn distance_driven(
+  contract: Contract,
+  milestones: [Milestone],
+  date: Date,
+  early_end: Date?,
+) -> Int {
+  end = contract.term.end()
+  if early_end is some(ended) {
+    if not (contract.term.start < ended < end) { fail Obstacle.end_outside_term(ended) }
+    if ended > date { fail Obstacle.end_after_closing(ended) }
+    if milestones.last() is some(last) and last.date == ended { return last.driven_km }
+    fail Obstacle.end_not_last_read(ended)
+  }
+
+  if not milestones.any(milestone => end <= milestone.date <= date) {
+    fail Obstacle.no_final_reading(end)
+  }
+
+  projection.project(contract.term, milestones, date, 0) else panic("a finished term is projected")
+}
+
+fn rate_for(plan: Plan, charged_km: Int) -> PricePerKm {
+  if charged_km > 0 { plan.excess_per_km } else if charged_km < 0 { plan.unused_per_km } else { 0 }
+}

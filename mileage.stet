@@ -1,8 +1,10 @@
-// The library as other programs import it. Its two calls are `Fleet.review` and `Fleet.settle`.
+// The library as other programs import it. Its calls are `Fleet.review`, `Fleet.settle`,
+// `Fleet.close` and `Fleet.preview_close`.
 
 pub module
 
 import ./src/audit
+import ./src/closing
 import ./src/contract
 import ./src/fleet
 import ./src/odometer
@@ -25,15 +27,23 @@ pub type Finding = fleet.Finding
 pub type Repricing = contract.Repricing
 pub type Adjustment = plan.Adjustment
 
-// Why a fleet is refused.
+// What a closing comes to.
+pub type Statement = fleet.Statement
+pub type Closing = closing.Closing
+pub type Figures = closing.Figures
+
+// Why a fleet or a closing is refused.
 pub type BadContract = fleet.BadContract
 pub type Problem = fleet.Problem
 pub type ReadingProblem = odometer.Problem
 pub type Inconsistency = audit.Inconsistency
+pub type CannotClose = fleet.CannotClose
+pub type Obstacle = closing.Obstacle
 
 // The numbers in those, with their limits.
 pub type Km = units.Km
 pub type SignedKm = units.SignedKm
+pub type ChargedKm = closing.ChargedKm
 pub type Interval = plan.Interval
 pub type Money = units.Money
 pub type Price = units.Price

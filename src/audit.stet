@@ -18,6 +18,8 @@ pub type Inconsistency =
   | wrong_start_odometer(car: Text, start: Date)
   | rewrite_out_of_place(car: Text, date: Date)
   | settled_later(car: Text, date: Date)
+  | closing_out_of_place(car: Text, date: Date)
+  | closed_later(car: Text, date: Date)
   | left_its_pool(car: Text)
   | unbalanced_pool(pool: Text, km: Int)
 
@@ -38,6 +40,9 @@ pub Inconsistency is Shown {
       :rewrite_out_of_place(car, date) =>
         "car {car}: the rewrite of {date} is out of order, or doesn't fit the term"
       :settled_later(car, date) => "car {car}: it was settled on {date}, which is after this review"
+      :closing_out_of_place(car, date) =>
+        "car {car}: the closing of {date} is before a rewrite, or doesn't fit the term"
+      :closed_later(car, date) => "car {car}: it was closed on {date}, which is after this review"
       :left_its_pool(car) => "car {car}: it has pooled distance, so it has to stay in its pool"
       :unbalanced_pool(pool, km) =>
         "pool {pool}: what its cars have given and received differs by {km.abs()} km"
@@ -51,6 +56,7 @@ pub fn check_records(contracts: [Contract], date: Date) {
 
   // This comes first, since the other checks group contracts by their names.
   check_names(contracts)
+  for contract in contracts { check_closing_dates(contract, date) }
   check_overlaps(contracts)
   check_renewals(contracts)
   for contract in contracts { check_rewrites(contract, date) }
@@ -162,6 +168,17 @@ fn is_padded(name: Str) -> Bool {
   claim is_clean(name) == not (name.is_empty() or result)
 
   unicode.trim(name) != name
+}
+
+fn check_closing_dates(contract: Contract, review_date: Date) {
+  closing = contract.closing else return
+  ends_in_term =
+    closing.ended_early is not some(ended) or contract.term.start < ended < contract.term.end()
+  if not ends_in_term or contract.rewrites.any(rewrite => rewrite.date > closing.date) {
+    fail Inconsistency.closing_out_of_place(contract.car, closing.date)
+  }
+
+  if closing.date > review_date { fail Inconsistency.closed_later(contract.car, closing.date) }
 }
 
 fn check_overlaps(contracts: [Contract]) {

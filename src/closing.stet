@@ -10,6 +10,12 @@ import ./units { Km, Money, Price, PricePerKm, max_km }
 // Pooled distance isn't scaled, so this can be more than the car has driven.
 pub type ChargedKm = Int where -2 * max_km <= it <= 2 * max_km
 
+pub data Closing {
+  date: Date,
+  ended_early: Date? = none,  // This is none if the contract ran its whole term.
+  figures: Figures,
+}
+
 pub data Figures {
   months_used: Months,
   driven_km: Km,
@@ -22,6 +28,7 @@ pub data Figures {
 
 // Why a contract can't be closed.
 pub type Obstacle =
+  | no_open_contract
   | end_outside_term(ended: Date)
   | end_after_closing(ended: Date)
   | end_not_last_read(ended: Date)
@@ -32,6 +39,7 @@ pub type Obstacle =
 pub Obstacle is Shown {
   fn text(self) -> Text {
     match self {
+      :no_open_contract => "it has no open contract"
       :end_outside_term(ended) =>
         "it can't end early on {ended}, which isn't after its term's start and before its end"
       :end_after_closing(ended) => "it can't end on {ended}, which is after this closing"
@@ -76,6 +84,17 @@ pub fn final_figures(
     billed,
     final_bill: final_price - billed,
   }
+}
+
+// Whether the contract and its plan still give the figures that it was closed with.
+internal fn Closing.still_holds(
+  self,
+  contract: Contract,
+  plan: Plan,
+  milestones: [Milestone],
+) -> Bool {
+  figures = final_figures(contract, plan, milestones, @date, @ended_early) catch _ { return false }
+  figures == @figures
 }
 
 fn distance_driven(

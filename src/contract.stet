@@ -1,5 +1,6 @@
 // One car's contract: what was signed, how it has been rewritten since, and how to reprice it.
 import time { Date }
+import ./closing { Closing }
 import ./odometer { Reading }
 import ./plan { Adjustment, Plan }
 import ./term { MonthsLeft, Term }
@@ -23,6 +24,7 @@ pub data Contract {
   start_odometer_km: Km,
   readings: List<Reading> = [],
   rewrites: List<Rewrite> = [],
+  closing: Closing? = none,
 }
 
 pub data Rewrite {
@@ -96,7 +98,7 @@ pub fn Contract.price(self) -> Money {
 }
 
 // All that's billed up to and including this date, which can't be before the last rewrite.
-pub fn Contract.billed_by(self, date: Date) -> Money {
+internal fn Contract.billed_by(self, date: Date) -> Money {
   @price() - @current_charge() * @term.months_left(date)
 }
 

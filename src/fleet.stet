@@ -1,12 +1,14 @@
-// The library's entry point, which reviews a whole fleet's contracts and settles the rewrites.
+// The library's entry point, which reviews a fleet's contracts, settles rewrites and closes them.
 import json { Json }
 import time { Date }
 import ./audit { Inconsistency, pool_balance }
+import ./closing { Closing, Obstacle, final_figures }
 import ./contract { Contract, Repricing, Rewrite, is_in_band }
-import ./odometer
+import ./odometer { Milestone }
 import ./plan { Plan }
 import ./pooling { Position }
 import ./projection
+import ./term { Term }
 import ./units { Km, SignedKm }
 
 part fleet_rules, proofs/fleet
@@ -19,11 +21,17 @@ pub Fleet is Json { is_saved = true }
 pub data Finding {
   car: Text,
   agreed_km: Km,          // The distance before this review.
-  projected_km: Km?,      // This is none if the car's history is too short.
+  projected_km: Km?,      // This is none if the history is too short, or the contract is closed.
   repricing: Repricing?,  // This is none if the contract stays as it is.
+  closed_on: Date? = none,
 }
 
 pub Finding is Json
+
+// A closing, and the contract that it's for.
+pub data Statement { car: Text, term: Term, closing: Closing }
+
+pub Statement is Json
 
 // One bad contract stops the whole review, since its pool's other cars may depend on it.
 pub data BadContract { car: Text, problem: Problem }
@@ -31,6 +39,7 @@ pub data BadContract { car: Text, problem: Problem }
 pub type Problem =
   | unknown_plan(Text)
   | edited_since_settled
+  | edited_since_closed
   | bad_readings(odometer.Problem)
   | projection_too_large
   | price_too_large
@@ -40,6 +49,7 @@ pub BadContract is Shown {
     reason = match @problem {
       :unknown_plan(name) => "there's no plan named {name}"
       :edited_since_settled => "its plan or its figures have changed since it was settled"
+      :edited_since_closed => "its plan, readings or figures have changed since it was closed"
       :bad_readings(problem) => problem.text()
       :projection_too_large => "the projection is above 9,999,999 km"
       :price_too_large => "the new price or the catch-up is above 1,000,000,000"
@@ -47,6 +57,12 @@ pub BadContract is Shown {
 
     "car {@car}: {reason}"
   }
+}
+
+pub data CannotClose { car: Text, obstacle: Obstacle }
+
+pub CannotClose is Shown {
+  fn text(self) -> Text { "car {@car}: {@obstacle.text()}" }
 }
 
 // Works out what settling on this date would do. Returns a finding for each contract, in order.
@@ -202,10 +218,55 @@ pub fn Fleet.settle(edit self, date: Date) -> List<Finding> fails Inconsistency 
   findings
 }
 
+// Closes the car's earliest open contract, and records that. With no `early_end`, the contract has
+// to have run its whole term.
+pub fn Fleet.close(edit self, car: Str, date: Date, early_end: Date? = none) -> Statement
+    fails Inconsistency | BadContract | CannotClose {
+  _ = @review(date)
+  at = @earliest_open(car) else fail CannotClose { car, obstacle: :no_open_contract }
+  contract = @contracts[at]
+  plan = @plan_for(contract)
+  milestones = milestones_of(contract)
+  figures = final_figures(contract, plan, milestones, date, early_end) catch obstacle {
+    fail CannotClose { car, obstacle }
+  }
+
+  closing = Closing { date, ended_early: early_end, figures }
+  @contracts[at].closing = closing
+  Statement { car, term: @contracts[at].term, closing }
+}
+
+// Works out what `close` would do. A caller that goes on using its fleet gets it back unchanged.
+pub fn Fleet.preview_close(take self, car: Str, date: Date, early_end: Date? = none) -> Statement
+    fails Inconsistency | BadContract | CannotClose {
+  var scratch = self
+  scratch.close(car, date, early_end)
+}
+
+fn Fleet.earliest_open(self, car: Str) -> Size? {
+  var earliest: Size? = none
+  for at, contract in @contracts {
+    if contract.car != car or contract.closing is not none { continue }
+    if earliest is not some(other) or contract.term.start < @contracts[other].term.start {
+      earliest = at
+    }
+  }
+
+  earliest
+}
+
 fn Fleet.plan_for(self, contract: Contract) -> Plan {
   plan = @plans.get(contract.plan) else fail bad(contract, :unknown_plan(contract.plan))
   if not contract.matches_settled_price(plan) { fail bad(contract, :edited_since_settled) }
   plan
+}
+
+fn milestones_of(contract: Contract) -> List<Milestone> {
+  odometer.milestones(
+    contract.term.start, contract.start_odometer_km, contract.readings,
+  ) catch problem {
+    fail bad(contract, :bad_readings(problem))
+  }
 }
 
 fn Fleet.project(self, contract: Contract, date: Date) -> Km? {
@@ -214,13 +275,17 @@ fn Fleet.project(self, contract: Contract, date: Date) -> Km? {
   claim if succeeds { result == @expected_km(contract, date) }
   claim if succeeds { erases_no_distance(contract, date, result) }
 
-  min_days = @plan_for(contract).min_history_days
-  milestones = odometer.milestones(
-    contract.term.start, contract.start_odometer_km, contract.readings,
-  ) catch problem {
-    fail bad(contract, :bad_readings(problem))
+  plan = @plan_for(contract)
+  milestones = milestones_of(contract)
+  if contract.closing is some(closing) {
+    if not closing.still_holds(contract, plan, milestones) {
+      fail bad(contract, :edited_since_closed)
+    }
+
+    return none
   }
 
+  min_days = plan.min_history_days
   proof projection.order_is_ignored(
     contract.term,
     odometer.as_points(milestones),
@@ -289,7 +354,13 @@ fn Fleet.finding(
     }
   }
 
-  Finding { car: contract.car, agreed_km: contract.agreed_km(), projected_km, repricing }
+  Finding {
+    car: contract.car,
+    agreed_km: contract.agreed_km(),
+    projected_km,
+    repricing,
+    closed_on: contract.closing?.date,
+  }
 }
 
 fn bad(contract: Contract, take problem: Problem) -> BadContract {

@@ -1,5 +1,7 @@
+import json
 import time { Date }
 import ./contract { Band, Contract }
+import ./fleet { Fleet, Statement }
 import ./odometer { Reading }
 import ./plan { Job, Plan }
 import ./term { Term }
@@ -48,4 +50,25 @@ pub fn signed(car: Text, pool: Text? = none) -> Contract {
 // The same contract with a reading on 2026-01-01, which is halfway, so it projects to twice `km`.
 pub fn halfway(car: Text, km: Km, pool: Text? = none) -> Contract {
   Contract { ..signed(car, pool), readings: [Reading { date: day("2026-01-01"), km }] }
+}
+
+const example: Str = embed "../examples/fleet.json"
+
+// TX-101 to TX-104, in that order.
+pub fn example_fleet() -> Fleet { json.decode<Fleet>(example) }
+
+pub fn settled_example() -> Fleet {
+  var taxis = example_fleet()
+  _ = taxis.settle(day("2026-01-01"))
+  taxis
+}
+
+// Closes a contract, and checks that the preview said the same and that the result is accepted.
+pub fn close(edit taxis: Fleet, car: Str, date: Text, early_end: Text? = none) -> Statement {
+  ended = early_end.map(text => day(text))
+  before = copy taxis
+  statement = taxis.close(car, day(date), ended)
+  expect before.preview_close(car, day(date), ended) == statement
+  expect taxis.review(day(date)).size == before.contracts.size
+  statement
 }

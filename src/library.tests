@@ -1,5 +1,7 @@
 // These tests import the library by its name, and so see only what another program would.
-import mileage { BadContract, Band, Contract, Fleet, Inconsistency, Job, Plan, Reading, Term }
+import mileage {
+  BadContract, Band, CannotClose, Contract, Fleet, Inconsistency, Job, Plan, Reading, Term,
+}
 import time { Date }
 
 const new_year = Date { year: 2026, month: 1, day: 1 }
@@ -45,4 +47,12 @@ test "another program can tell why a fleet is refused" {
 
   doubled.contracts[1].car = "TX-101 "
   expect doubled.settle(new_year) fails Inconsistency.bad_car_name(2)
+}
+
+test "another program can preview a closing, and then close the contract" {
+  var taxis = one_busy_car()
+  preview = taxis.preview_close("TX-101", new_year, new_year)
+  expect preview.closing.figures.final_bill == 1100 and taxis == one_busy_car()
+  expect taxis.close("TX-101", new_year, new_year) == preview
+  expect taxis.close("TX-101", new_year) fails CannotClose { obstacle: :no_open_contract, .. }
 }

@@ -20,6 +20,7 @@ pub fn as_table(findings: [Finding]) -> Text {
 
 fn row(finding: Finding) -> List<Text> {
   agreed = "{finding.agreed_km}"
+  if finding.closed_on is not none { return [finding.car, "closed", agreed] }
   projected_km = finding.projected_km else return [finding.car, "too early", agreed]
   repricing = finding.repricing else return [finding.car, "in band", agreed, "{projected_km}"]
   [

@@ -2,14 +2,26 @@ import ./contract { Repricing }
 import ./units { Money }
 
 test "each figure is in its own column, and the total has every catch-up" (unnamed: List<Finding>) {
-  findings = unnamed.map(finding => Finding { ..finding, car: "TX", projected_km: 7 })
+  findings = unnamed.map(finding => Finding {
+    ..finding,
+    car: "TX",
+    projected_km: 7,
+    repricing: if finding.closed_on is none { finding.repricing } else { none },
+  })
+
   text = as_table(findings)
   lines = text.lines()
   var rewritten = 0, total: Money = 0
   for at, finding in findings {
     cells = lines[at + 1].words().list()
     repricing = finding.repricing else {
-      expect cells.join(" ") == "TX in band {finding.agreed_km} 7"
+      expect cells.join(" ")
+        == if finding.closed_on is none {
+          "TX in band {finding.agreed_km} 7"
+        } else {
+          "TX closed {finding.agreed_km}"
+        }
+
       continue
     }
 

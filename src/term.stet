@@ -36,7 +36,7 @@ pub fn Term.months_left(self, date: Date) -> MonthsLeft {
 }
 
 // How many of the term's months began before this date.
-pub fn Term.months_begun_before(self, date: Date) -> Months {
+internal fn Term.months_begun_before(self, date: Date) -> Months {
   require date > @start
 
   eve = date.plus_days(-1) else panic("the start is an earlier day")

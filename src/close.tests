@@ -58,6 +58,13 @@ test "a closed contract is never billed or closed again, and its offsets still b
   expect taxis == closed
 }
 
+test "a closed contract costs its final price, and has no monthly charge" {
+  var taxis = settled_example()
+  _ = close(edit taxis, "TX-102", "2026-03-15", "2026-01-01")
+  expect taxis.contracts[..2].map(contract => (contract.price(), contract.current_charge()))
+    == [(9300, 387.50), (3625, 0)]
+}
+
 test "nothing can be dated before a closing, and a closing can't be before a settlement" {
   var taxis = settled_example()
   expect taxis.close("TX-103", day("2025-12-31")) fails :settled_later("TX-101", _)

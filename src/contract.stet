@@ -57,6 +57,21 @@ pub spec fn is_in_band(band: Band, agreed_km: Int, km: Int) -> Bool {
     <= agreed_km * (10_000 + band.over_percent.units)
 }
 
+// What's billed for each month that's still to come.
+pub fn Contract.current_charge(self) -> Price {
+  claim result == if @closing is none { @agreed_charge() } else { 0 }
+
+  if @closing is none { @agreed_charge() } else { 0 }
+}
+
+// What the contract costs in all, as things stand. Rebates are the pool's, and aren't taken off.
+pub fn Contract.price(self) -> Money {
+  claim result.units == (@closing?.figures.final_price.units else @cents_billed_in_all(@rewrites))
+
+  closing = @closing else return @agreed_price()
+  closing.figures.final_price
+}
+
 // Claims read a contract through these three, so each has a claim of its own.
 pub fn Contract.agreed_km(self) -> Km {
   claim result
@@ -71,7 +86,7 @@ pub fn Contract.pooled_km(self) -> SignedKm {
   @rewrites.last()?.pooled_km else 0
 }
 
-pub fn Contract.current_charge(self) -> Price {
+internal fn Contract.agreed_charge(self) -> Price {
   claim result
     == if @rewrites.size == 0 {
       @monthly_charge
@@ -82,8 +97,8 @@ pub fn Contract.current_charge(self) -> Price {
   @rewrites.last()?.monthly_charge else @monthly_charge
 }
 
-// What the whole term costs as things stand: every monthly charge and every catch-up.
-pub fn Contract.price(self) -> Money {
+// What the whole term costs, leaving any closing aside: every monthly charge and every catch-up.
+internal fn Contract.agreed_price(self) -> Money {
   claim result.units == @cents_billed_in_all(@rewrites)
 
   var total: Money = @monthly_charge * @term.months, charge = @monthly_charge
@@ -99,7 +114,7 @@ pub fn Contract.price(self) -> Money {
 
 // All that's billed up to and including this date, which can't be before the last rewrite.
 internal fn Contract.billed_by(self, date: Date) -> Money {
-  @price() - @current_charge() * @term.months_left(date)
+  @agreed_price() - @agreed_charge() * @term.months_left(date)
 }
 
 // What the garage bills from the start to the end of the term, if these are the rewrites.
@@ -171,8 +186,8 @@ internal fn Contract.reprice(
   // The catch-up takes the cents that don't divide evenly among the months.
   monthly_charge = new_price.div(@term.months, :down)
   months_left = @term.months_left(date)
-  old_price = @price()
-  billed = old_price - @current_charge() * months_left
+  old_price = @agreed_price()
+  billed = old_price - @agreed_charge() * months_left
   catch_up = SignedPrice.of(new_price - billed - monthly_charge * months_left)
     else fail PriceTooLarge {}
 
@@ -210,7 +225,7 @@ pub spec fn Contract.fits_money_limit(
 ) -> Bool {
   opaque
   price = @cents_due(plan, km, pooled_km)
-  later_bills = (price / @term.months - @current_charge().units) * @term.bills_after(date)
+  later_bills = (price / @term.months - @agreed_charge().units) * @term.bills_after(date)
   catch_up = price - @cents_billed_in_all(@rewrites) - later_bills
   price <= 100_000_000_000 and catch_up.abs() <= 100_000_000_000
 }
@@ -219,7 +234,7 @@ pub spec fn Contract.fits_money_limit(
 pub spec fn Contract.can_refund(self, rewrite: Rewrite) -> Bool {
   opaque
   -rewrite.catch_up.units
-    <= @cents_billed_in_all(@rewrites) - @current_charge().units * rewrite.months_left
+    <= @cents_billed_in_all(@rewrites) - @agreed_charge().units * rewrite.months_left
 }
 
 // Whether the signed figures and this plan still give the price that was settled. If one of them
@@ -227,7 +242,7 @@ pub spec fn Contract.can_refund(self, rewrite: Rewrite) -> Bool {
 pub fn Contract.matches_settled_price(self, plan: Plan) -> Bool {
   claim result == (@cents_billed_in_all(@rewrites) == @cents_due(plan, @agreed_km(), @pooled_km()))
 
-  @price()
+  @agreed_price()
     == @adjusted_price(plan.adjustment(@term.months, @distance_km, @agreed_km(), @pooled_km()))
 }
 

@@ -4,7 +4,6 @@ import time { Date }
 import unicode
 import ./contract { Contract }
 import ./odometer { Reading }
-import ./term { Term }
 
 part proofs/audit
 
@@ -50,6 +49,9 @@ pub Inconsistency is Shown {
   }
 }
 
+// The days that a contract covers its car for. `end` is the first that it doesn't.
+data Cover { car: Text, start: Date, end: Date }
+
 // Fails unless these contracts can be reviewed together on this date.
 pub fn check_records(contracts: [Contract], date: Date) {
   claim succeeds == are_consistent(contracts, date)
@@ -88,14 +90,17 @@ spec fn is_clean(name: Str) -> Bool {
 // No car has two contracts for the same day.
 pub spec fn has_no_overlap(contracts: [Contract]) -> Bool {
   every j in 0..contracts.size {
-    every i in 0..j {
-      not overlap((contracts[i].car, contracts[i].term), (contracts[j].car, contracts[j].term))
-    }
+    every i in 0..j { not overlap(cover_of(contracts[i]), cover_of(contracts[j])) }
   }
 }
 
-spec fn overlap(a: (Text, Term), b: (Text, Term)) -> Bool {
-  a.0 == b.0 and a.1.start < b.1.end() and b.1.start < a.1.end()
+spec fn cover_of(contract: Contract) -> Cover {
+  end = contract.closing?.ended_early else contract.term.end()
+  Cover { car: contract.car, start: contract.term.start, end }
+}
+
+spec fn overlap(a: Cover, b: Cover) -> Bool {
+  a.car == b.car and a.start < b.end and b.start < a.end
 }
 
 // Of all the contracts for `earlier`'s car, `later` is the next to start.
@@ -115,14 +120,19 @@ pub spec fn renewals_connect(contracts: [Contract]) -> Bool {
 }
 
 // Once a renewal has readings, the old contract's last one is from between the two terms, and the
-// renewal counts on from it.
+// renewal counts on from it. After an early end, it's below none of that day's readings.
 pub spec fn hands_over(earlier: Contract, renewal: Contract) -> Bool {
   opaque
   renewal.readings.size == 0 or any closing in earlier.readings {
-    earlier.term.end() <= closing.date <= renewal.term.start
+    cover_of(earlier).end <= closing.date <= renewal.term.start
       and (every reading in earlier.readings { reading.date <= closing.date })
       and 0 <= km_between(closing, renewal)
       and (closing.date < renewal.term.start or km_between(closing, renewal) == 0)
+      and if earlier.closing?.ended_early is not none {
+        every reading in earlier.readings {
+          reading.date < closing.date or 0 <= km_between(reading, renewal)
+        }
+      }
   }
 }
 
@@ -184,16 +194,21 @@ fn check_closing_dates(contract: Contract, review_date: Date) {
 fn check_overlaps(contracts: [Contract]) {
   claim succeeds == has_no_overlap(contracts)
 
-  var terms = contracts.map(contract => (contract.car, contract.term))
-  terms.sort_by(((car, term)) => (car[..], term.start))
+  var terms = contracts.map(contract => Cover {
+    car: contract.car,
+    start: contract.term.start,
+    end: contract.end(),
+  })
+
+  terms.sort_by(cover => (cover.car[..], cover.start))
   proof neighbors_decide(contracts, terms)
   for at in 1..terms.size {
     invariant every i in 1..at { i >= terms.size or not overlap(terms[i - 1], terms[i]) }
 
-    (earlier_car, earlier) = terms[at - 1]
-    (car, term) = terms[at]
-    if car == earlier_car and term.start < earlier.end() {
-      fail Inconsistency.overlapping_contracts(car)
+    earlier = terms[at - 1]
+    later = terms[at]
+    if later.car == earlier.car and later.start < earlier.end {
+      fail Inconsistency.overlapping_contracts(later.car)
     }
   }
 }
@@ -219,30 +234,37 @@ fn check_handover(earlier: Contract, renewal: Contract) {
   if renewal.readings.is_empty() { return }
 
   last_read = earlier.readings.map(reading => reading.date).max() else earlier.term.start
-  if last_read < earlier.term.end() {
-    fail Inconsistency.no_closing_reading(earlier.car, earlier.term.end())
+  if last_read < earlier.end() {
+    fail Inconsistency.no_closing_reading(earlier.car, earlier.end())
   }
 
   if last_read > renewal.term.start {
     fail Inconsistency.read_after_renewal(earlier.car, last_read)
   }
 
-  if not earlier.readings.any(
-    reading => reading.date == last_read and counts_on_from(renewal, reading)
-  ) {
+  follows =
+    earlier.readings.any(reading => reading.date == last_read and counts_on_from(renewal, reading))
+
+  // An early end was billed up to its day's highest reading, so the renewal can't start below that.
+  recounts = earlier.early_end() is not none
+    and earlier.readings.any(
+      reading => reading.date == last_read and km_shown(reading) > renewal.start_odometer_km
+    )
+  if not follows or recounts {
     fail Inconsistency.wrong_start_odometer(renewal.car, renewal.term.start)
   }
 }
 
 // A car may be driven between two terms, but only if there's time between them.
 fn counts_on_from(renewal: Contract, closing: Reading) -> Bool {
-  shown_km = closing.new_odometer_km else closing.km
   if closing.date < renewal.term.start {
-    renewal.start_odometer_km >= shown_km
+    renewal.start_odometer_km >= km_shown(closing)
   } else {
-    renewal.start_odometer_km == shown_km
+    renewal.start_odometer_km == km_shown(closing)
   }
 }
+
+fn km_shown(reading: Reading) -> Int { reading.new_odometer_km else reading.km }
 
 fn check_rewrites(contract: Contract, review_date: Date) {
   claim succeeds == rewrites_fit(contract, review_date)

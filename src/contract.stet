@@ -57,6 +57,11 @@ pub spec fn is_in_band(band: Band, agreed_km: Int, km: Int) -> Bool {
     <= agreed_km * (10_000 + band.over_percent.units)
 }
 
+// The first day that the contract no longer covers.
+pub fn Contract.end(self) -> Date { @early_end() else @term.end() }
+
+internal fn Contract.early_end(self) -> Date? { @closing?.ended_early }
+
 // What's billed for each month that's still to come.
 pub fn Contract.current_charge(self) -> Price {
   claim result == if @closing is none { @agreed_charge() } else { 0 }

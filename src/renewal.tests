@@ -1,7 +1,7 @@
 // Tests of a car that goes from one contract to the next.
 import ./contract { Contract }
 import ./fleet { Fleet }
-import ./helpers { day, sedan, signed }
+import ./helpers { close, day, example_fleet, sedan, signed }
 import ./odometer { Reading }
 import ./term { Term }
 import ./units { Km }
@@ -73,6 +73,44 @@ test "a car may be driven between two terms, or have its odometer replaced" {
   second = renewal("2027-03-01", 2000, [reading("2029-03-01", 102_000)])
   expect projections([replaced, second]) == [146_000, 100_000]
   expect projections([closed, second]) fails :wrong_start_odometer("a", _)
+}
+
+// The example with TX-102 closed on 2026-01-01, at 48,500 km, and a new contract for it.
+fn renewed_early(start: Text, start_km: Km, take also_read: List<Reading> = []) -> Fleet {
+  var taxis = example_fleet()
+  taxis.contracts[1].readings.append(also_read)
+  _ = close(edit taxis, "TX-102", "2026-01-01", "2026-01-01")
+  taxis.contracts.push(Contract {
+    ..renewal(start, start_km, [reading("2026-02-01", 52_000)]),
+    car: "TX-102",
+  })
+
+  taxis
+}
+
+test "a renewal may start from the day of an early end, under the usual rules" {
+  date = day("2026-02-01")
+  expect renewed_early("2026-01-01", 48_500).review(date).size == 5
+  expect renewed_early("2026-01-02", 48_600).review(date).size == 5
+  expect renewed_early("2025-12-31", 48_500).review(date) fails :overlapping_contracts("TX-102")
+  expect renewed_early("2026-01-01", each(48_499, 48_501)).review(date) fails :wrong_start_odometer(
+    "TX-102",
+    _,
+  )
+}
+
+test "a renewal can't count again what was driven on the day of an early end" {
+  morning: List<Reading> = [reading("2026-01-01", 48_400)]
+  start: Text = each("2026-01-01", "2026-01-02")
+  date = day("2026-02-01")
+  expect renewed_early(start, 48_500, morning).review(date).size == 5
+  expect renewed_early(start, 48_400, morning).review(date) fails :wrong_start_odometer("TX-102", _)
+}
+
+test "an odometer that's replaced after an early end is recorded in its last reading" {
+  var taxis = renewed_early("2026-01-10", 0)
+  taxis.contracts[1].readings[0].new_odometer_km = 0
+  expect taxis.review(day("2026-02-01")).size == 5
 }
 
 // A month's driving, after which the odometer is read and may be replaced.

@@ -1,18 +1,18 @@
 // Why it's enough to compare each term with the one before, once they're sorted.
 part of audit
 
-proof fn neighbors_decide(contracts: [Contract], terms: [(Text, Term)]) {
-  require is_permutation(terms, contracts.map(contract => (contract.car, contract.term)))
+proof fn neighbors_decide(contracts: [Contract], terms: [Cover]) {
+  require is_permutation(terms, contracts.map(contract => cover_of(contract)))
   require every j in 0..terms.size {
     every i in 0..j {
-      (terms[i].0, terms[i].1.start) <= (terms[j].0, terms[j].1.start)
+      (terms[i].car, terms[i].start) <= (terms[j].car, terms[j].start)
     }
   }
 
   claim has_no_overlap(contracts)
     == every at in 1..terms.size { not overlap(terms[at - 1], terms[at]) }
 
-  unsorted = contracts.map(contract => (contract.car, contract.term))
+  unsorted = contracts.map(contract => cover_of(contract))
   permutation_all_pairs(terms, unsorted, (a, b) => not overlap(a, b))
   prove has_no_overlap(contracts) == every j in 0..unsorted.size {
     every i in 0..j { not overlap(unsorted[i], unsorted[j]) }
@@ -27,7 +27,7 @@ proof fn neighbors_decide(contracts: [Contract], terms: [(Text, Term)]) {
       if overlap(terms[i], terms[j]) { overlap(terms[i], terms[i + 1]) }
     }
   } by {
-    prove terms[i].0 <= terms[i + 1].0 <= terms[j].0
+    prove terms[i].car <= terms[i + 1].car <= terms[j].car
   }
 }
 
@@ -47,11 +47,7 @@ proof fn neighbors_are_renewals(contracts: [Contract], in_order: [Contract]) {
   }
 
   if not has_no_overlap(contracts) { return }
-  permutation_all_pairs(
-    in_order,
-    contracts,
-    (a, b) => not overlap((a.car, a.term), (b.car, b.term)),
-  )
+  permutation_all_pairs(in_order, contracts, (a, b) => not overlap(cover_of(a), cover_of(b)))
   prove every j in 0..in_order.size {
     every i in 0..j {
       in_order[i].car != in_order[j].car or in_order[i].term.start < in_order[j].term.start

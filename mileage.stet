@@ -31,6 +31,7 @@ pub type Adjustment = plan.Adjustment
 pub type Statement = fleet.Statement
 pub type Closing = closing.Closing
 pub type Figures = closing.Figures
+pub type Rebate = closing.Rebate
 
 // Why a fleet or a closing is refused.
 pub type BadContract = fleet.BadContract
@@ -44,6 +45,8 @@ pub type Obstacle = closing.Obstacle
 pub type Km = units.Km
 pub type SignedKm = units.SignedKm
 pub type ChargedKm = closing.ChargedKm
+pub type UnmatchedKm = closing.UnmatchedKm
+pub type MatchedKm = closing.MatchedKm
 pub type Interval = plan.Interval
 pub type Money = units.Money
 pub type Price = units.Price

@@ -9,12 +9,21 @@ import ./units { Km, Money, Price, PricePerKm, max_km }
 
 // Pooled distance isn't scaled, so this can be more than the car has driven.
 pub type ChargedKm = Int where -2 * max_km <= it <= 2 * max_km
+pub type UnmatchedKm = ChargedKm where it >= 0
+pub type MatchedKm = ChargedKm where it >= 1
 
+// The last two fields change as later closings are matched with this one.
 pub data Closing {
   date: Date,
   ended_early: Date? = none,  // This is none if the contract ran its whole term.
   figures: Figures,
+  unmatched_km: UnmatchedKm,  // The charged or credited kilometers that are still waiting.
+  rebates: List<Rebate>,      // Oldest first.
 }
+
+// A match with the contract for `car` that starts on `start`. Both contracts list it, so that
+// neither can be removed unnoticed, but the garage pays it once.
+pub data Rebate { car: Text, start: Date, km: MatchedKm, amount: Price }
 
 pub data Figures {
   months_used: Months,

@@ -8,6 +8,7 @@ import ./odometer { Milestone }
 import ./plan { Plan }
 import ./pooling { Position }
 import ./projection
+import ./rebates
 import ./term { Term }
 import ./units { Km, SignedKm }
 
@@ -218,8 +219,8 @@ pub fn Fleet.settle(edit self, date: Date) -> List<Finding> fails Inconsistency 
   findings
 }
 
-// Closes the car's earliest open contract, and records that. With no `early_end`, the contract has
-// to have run its whole term.
+// Closes the car's earliest open contract, and records that with the rebates that it earns. With no
+// `early_end`, the contract has to have run its whole term.
 pub fn Fleet.close(edit self, car: Str, date: Date, early_end: Date? = none) -> Statement
     fails Inconsistency | BadContract | CannotClose {
   _ = @review(date)
@@ -231,8 +232,17 @@ pub fn Fleet.close(edit self, car: Str, date: Date, early_end: Date? = none) -> 
     fail CannotClose { car, obstacle }
   }
 
-  closing = Closing { date, ended_early: early_end, figures }
-  @contracts[at].closing = closing
+  unmatched_km = figures.charged_km.abs()
+  @contracts[at].closing = Closing {
+    date,
+    ended_early: early_end,
+    figures,
+    unmatched_km,
+    rebates: [],
+  }
+
+  rebates.match_up(edit @contracts, at)
+  closing = @contracts[at].closing else panic("it was just closed")
   Statement { car, term: @contracts[at].term, closing }
 }
 

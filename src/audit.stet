@@ -4,6 +4,7 @@ import time { Date }
 import unicode
 import ./contract { Contract }
 import ./odometer { Reading }
+import ./rebates
 
 part proofs/audit
 
@@ -21,6 +22,8 @@ pub type Inconsistency =
   | closed_later(car: Text, date: Date)
   | left_its_pool(car: Text)
   | unbalanced_pool(pool: Text, km: Int)
+  | unbalanced_closing(car: Text)
+  | broken_match(car: Text, other_car: Text)
 
 pub Inconsistency is Shown {
   fn text(self) -> Text {
@@ -45,6 +48,9 @@ pub Inconsistency is Shown {
       :left_its_pool(car) => "car {car}: it has pooled distance, so it has to stay in its pool"
       :unbalanced_pool(pool, km) =>
         "pool {pool}: what its cars have given and received differs by {km.abs()} km"
+      :unbalanced_closing(car) =>
+        "car {car}: its matched and unmatched kilometers don't add up to its closing's"
+      :broken_match(car, other_car) => "car {car}: its rebate with {other_car} has been changed, or one of them has left the list or the pool"
     }
   }
 }
@@ -63,6 +69,7 @@ pub fn check_records(contracts: [Contract], date: Date) {
   check_renewals(contracts)
   for contract in contracts { check_rewrites(contract, date) }
   check_pools(contracts)
+  rebates.check(contracts)
 }
 
 pub spec fn are_consistent(contracts: [Contract], date: Date) -> Bool {

@@ -1,5 +1,7 @@
 // Matches the kilometers that a pool's closed contracts were charged and credited for, and rebates
 // the difference between their rates.
+import time { Date }
+import ./audit { Inconsistency }
 import ./closing { Closing, Figures, Rebate, UnmatchedKm }
 import ./contract { Contract }
 import ./units { Money }
@@ -20,8 +22,8 @@ fn rebate_for(own: Contract, other: Contract) -> Rebate? {
   km = min(charged.unmatched_km, credited.unmatched_km)
   if km == 0 { return none }
 
-  room = charged.figures.final_price - charged.rebates.sum(rebate => rebate.amount)
-  amount = min(earned(km, charged.figures, credited.figures), room)
+  rebated = charged.rebates.sum(rebate => rebate.amount)
+  amount = amount_for(km, charged.figures, credited.figures, rebated)
   Rebate { car: other.car, start: other.term.start, km, amount }
 }
 
@@ -39,9 +41,11 @@ fn can_match(charged: Figures, credited: Figures) -> Bool {
   charged.charged_km > 0 and credited.charged_km < 0 and charged.rate_per_km > credited.rate_per_km
 }
 
-fn earned(km: UnmatchedKm, charged: Figures, credited: Figures) -> Money {
-  Money.from_decimal((charged.rate_per_km - credited.rate_per_km) * km, :half_up)
+// `rebated` is what the charged contract's earlier matches came to.
+fn amount_for(km: UnmatchedKm, charged: Figures, credited: Figures, rebated: Money) -> Money {
+  earned = Money.from_decimal((charged.rate_per_km - credited.rate_per_km) * km, :half_up)
     else panic("fewer places always fit")
+  min(earned, charged.final_price - rebated)
 }
 
 // One of `owner`'s rebates, as the other contract lists it.
@@ -53,4 +57,48 @@ fn book(edit contract: Contract, take rebate: Rebate) {
   edit closing = contract.closing else panic("only closed contracts are matched")
   closing.unmatched_km -= rebate.km
   closing.rebates.push(rebate)
+}
+
+// Fails unless each match is still as it was recorded, on both of its sides. Otherwise its
+// kilometers could be matched again.
+pub fn check(contracts: [Contract]) {
+  var places = Map<(Text, Date), Size>()
+  for at, contract in contracts {
+    if contract.closing is not none { places[(contract.car, contract.term.start)] = at }
+  }
+
+  for contract in contracts { check_closing(contract, contracts, places) }
+}
+
+fn check_closing(contract: Contract, contracts: [Contract], places: Map<(Text, Date), Size>) {
+  closing = contract.closing else return
+  matched_km = closing.rebates.sum(rebate => rebate.km)
+  if matched_km + closing.unmatched_km != closing.figures.charged_km.abs() {
+    fail Inconsistency.unbalanced_closing(contract.car)
+  }
+
+  var rebated: Money = 0
+  for rebate in closing.rebates {
+    place = places.get((rebate.car, rebate.start))
+    if place is not some(at) or not agrees(contract, rebate, rebated, contracts[at]) {
+      fail Inconsistency.broken_match(contract.car, rebate.car)
+    }
+
+    rebated += rebate.amount
+  }
+}
+
+// Whether `other` lists just this match with `own`. `rebated` is the total of own's earlier ones,
+// which is why the amount is checked from the charged side.
+fn agrees(own: Contract, rebate: Rebate, rebated: Money, other: Contract) -> Bool {
+  (charged, credited) = pair_up(own, other) else return false
+  is_charged = (own.closing?.figures.charged_km else 0) > 0
+  if is_charged
+      and rebate.amount != amount_for(rebate.km, charged.figures, credited.figures, rebated) {
+    return false
+  }
+
+  listed = if is_charged { credited.rebates[..] } else { charged.rebates[..] }
+  listed.filter(entry => entry.car == own.car and entry.start == own.term.start)
+    == [other_side(rebate, own)]
 }

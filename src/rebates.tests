@@ -131,3 +131,76 @@ test "a car's contracts can be matched with each other, and are told apart by th
   expect close(edit taxis, "A", "2029-01-01").closing.rebates
     == [Rebate { car: "A", start: day("2025-01-01"), km: 20_000, amount: 600 }]
 }
+
+// A is matched with B and then C, and C with D. E and F have no match.
+fn six_closed() -> Fleet {
+  var taxis = six_cars()
+  _ = close_at_the_end(edit taxis, ["E", "F", "A", "B", "C", "D"])
+  taxis
+}
+
+test "one side of a match can't leave the list or the pool, or be reopened" {
+  var taxis = six_closed()
+  at = each(0..4)
+  match each(0..5) {
+    0 => _ = taxis.contracts.remove(at)
+    1 => taxis.contracts[at].pool = "airport"
+    2 => taxis.contracts[at].pool = none
+    3 => taxis.contracts[at].car = "G"
+    else => taxis.contracts[at].closing = none
+  }
+
+  expect taxis.review(day("2027-01-01")) fails :broken_match(_, _)
+}
+
+test "contracts can be reordered, leave with their matches, or have their pool renamed" {
+  var taxis = six_closed()
+  match each(0..4) {
+    0 => taxis.contracts.reverse()
+    1 => taxis.contracts.remove_range(0, 4)
+    2 => taxis.contracts.remove_range(4, 6)
+    else => for at in 0..4 { taxis.contracts[at].pool = "north" }
+  }
+
+  expect taxis.review(day("2027-01-01")).size == taxis.contracts.size
+}
+
+test "a rebate can't be changed, on one side or on both" {
+  var taxis = six_closed()
+  sides: List<Int> = each([0], [1], [0, 1])
+  change = each(0..3)
+  for at in sides {
+    edit closing = taxis.contracts[at].closing else panic("all are closed")
+    match change {
+      0 => closing.rebates[0].amount += 0.01
+      1 => closing.rebates[0].amount -= 0.01
+      else => {
+        closing.rebates[0].km -= 1
+        closing.unmatched_km += 1
+      }
+    }
+  }
+
+  expect taxis.review(day("2027-01-01")) fails :broken_match(_, _)
+}
+
+test "matched kilometers can't be freed to match again" {
+  var taxis = six_closed()
+  edit closing = taxis.contracts[0].closing else panic("all are closed")
+  match each(0..3) {
+    0 => closing.rebates.clear()
+    1 => closing.rebates[0].km -= 1
+    else => closing.unmatched_km += 1
+  }
+
+  expect taxis.review(day("2027-01-01")) fails :unbalanced_closing("A")
+}
+
+test "one match can't be listed twice" {
+  var taxis = discounted()
+  _ = close_early(edit taxis, ["TX-102", "TX-101"])
+  edit closing = taxis.contracts[1].closing else panic("it was just closed")
+  closing.rebates.push(Rebate { ..closing.rebates[0], amount: 0 })
+  closing.unmatched_km -= 4000
+  expect taxis.review(day("2027-01-01")) fails :broken_match("TX-101", "TX-102")
+}

@@ -431,3 +431,189 @@ test "a file that was settled with a blank pool is refused until that has a name
     expect read_file("fleet.json") == json.encode(taxis)
   })
 }
+
+const close_example = "close fleet.json --car TX-103 --on 2026-01-01 --ended 2026-01-01"
+
+const example_bill = """
+  car     ended       months used  driven km  final price   billed  final bill
+  TX-103  2026-01-01           12      52000      3600.00  3900.00     -300.00
+
+  No rebate.
+
+  """
+
+test "a preview prints the final bill, and close also saves it" with scenarios {
+  var expected = json.decode<Fleet>(example)
+  _ = expected.close("TX-103", day("2026-01-01"), day("2026-01-01"))
+  with_example(() => {
+    expect run_command("{close_example} --preview") == CommandResult { stdout: example_bill }
+    expect read_file("fleet.json") == example
+    expect run_command(close_example) == CommandResult { stdout: example_bill }
+    expect read_file("fleet.json") is some(saved) and json.decode<Fleet>(saved) == expected
+  })
+}
+
+fn close_in_march(car: Str) -> Text {
+  "close fleet.json --car {car} --on 2026-03-15 --ended 2026-01-01"
+}
+
+test "a closing prints its rebates, and later commands start from it" with scenarios {
+  with_example(() => {
+    set_clock(moment("2027-01-09T12:00:00Z"))
+    _ = run_command(settle_example)
+    _ = run_command(close_in_march("TX-102"))
+    expect run_command(close_in_march("TX-101")).stdout == """
+      car     ended       months used  driven km  final price   billed  final bill
+      TX-101  2026-01-01           12      73000      3770.00  5812.50    -2042.50
+
+      matched with    km  rebate
+      TX-102        4000  120.00
+
+      """
+
+    closed = read_file("fleet.json")
+    expect run_command("settle fleet.json --on 2027-01-01").stdout == """
+      car     outcome    agreed km  projected  pooled  services  tires  catch-up  monthly  months left
+      TX-101  closed        146000
+      TX-102  closed         73000
+      TX-103  in band       100000     104000
+      TX-104  too early     180000
+
+      Rewritten: 0 of 4. Total catch-up: 0.00
+
+      """
+    expect run_command("review fleet.json --on 2026-03-14")
+      == refused("car TX-101: it was closed on 2026-03-15, which is after this review")
+    for car in ["TX-101", "TX-102"] {
+      expect run_command(close_in_march(car)) == refused("car {car}: it has no open contract")
+    }
+
+    expect read_file("fleet.json") == closed
+  })
+}
+
+test "a closing's JSON keeps the names that other programs read" with scenarios {
+  with_example(() => {
+    set_clock(moment("2027-01-09T12:00:00Z"))
+    _ = run_command(settle_example)
+    _ = run_command(close_in_march("TX-102"))
+    expect run_command("{close_in_march("TX-101")} --json{each("", " --preview")}").stdout
+      == `{"car":"TX-101","term":{"start":"2025-01-01","months":24},"closing":{"date":"2026-03-15",`
+        + `"ended_early":"2026-01-01","figures":{"months_used":12,"driven_km":73000,`
+        + `"charged_km":-4000,"rate_per_km":0.0200,"final_price":3770.00,"billed":5812.50,`
+        + `"final_bill":-2042.50},"unmatched_km":0,"rebates":[{"car":"TX-102",`
+        + `"start":"2025-01-01","km":4000,"amount":120.00}]}}`
+        + "\n"
+    expect run_command("review fleet.json --on 2026-03-15 --json").stdout
+      .contains(`{"car":"TX-102","agreed_km":73000,"closed_on":"2026-03-15"}`)
+  })
+}
+
+fn refused(message: Str) -> CommandResult {
+  CommandResult { exit_code: 1, stderr: "mileage: {message}\n" }
+}
+
+test "a closing that can't be made says why, and changes nothing" with scenarios {
+  (arguments, reason) = each(
+    (
+      "TX-103 --on 2026-06-01",
+      "TX-103: its term ends on 2027-01-01, and it has no reading from then up to this closing",
+    ),
+    (
+      "TX-103 --on 2026-06-01 --ended 2026-02-01",
+      "TX-103: it can't end on 2026-02-01, which isn't the day of its last reading",
+    ),
+    (
+      "TX-103 --on 2025-12-31 --ended 2026-01-01",
+      "TX-103: it can't end on 2026-01-01, which is after this closing",
+    ),
+    (
+      "TX-103 --on 2027-01-01 --ended 2027-01-01",
+      "TX-103: it can't end early on 2027-01-01, which isn't after its term's start and before its end",
+    ),
+    ("TX-999 --on 2026-01-01 --ended 2026-01-01", "TX-999: it has no open contract"),
+  )
+  with_example(() => {
+    set_clock(moment("2027-01-09T12:00:00Z"))
+    expect run_command("close fleet.json --car {arguments}{each("", " --preview")}")
+      == refused("car {reason}")
+    expect read_file("fleet.json") == example
+  })
+}
+
+test "an edit that contradicts a closing is named" with scenarios {
+  with_example(() => {
+    _ = run_command(settle_example)
+    for car in ["TX-102", "TX-101"] { _ = run_command(close_example.replace("TX-103", car)) }
+    closed = read_file("fleet.json") else panic("it was just saved")
+    expect refusal("48500", "49500", closed)
+      == "car TX-102: its plan, readings or figures have changed since it was closed"
+    expect refusal(`"ended_early": "2026`, `"ended_early": "2024`, closed)
+      == "car TX-101: the closing of 2026-01-01 is before a rewrite, or doesn't fit the term"
+    expect refusal("9500,", "13500,", closed)
+      == "car TX-102: its matched and unmatched kilometers don't add up to its closing's"
+    expect refusal("120.00", "130.00", closed)
+      == "car TX-102: its rebate with TX-101 has been changed, or one of them has left the list or the pool"
+  })
+}
+
+test "close takes tomorrow but no later date, and a preview takes any" with scenarios {
+  with_example(() => {
+    set_clock(moment("2027-01-09T12:00:00Z"))
+    command = "close fleet.json --car TX-103 --ended 2026-01-01 --on"
+    date = each("2027-01-11", "2062-01-01")
+    expect run_command("{command} {date}") == CommandResult {
+      exit_code: 2,
+      stderr: "mileage: can't close on {date}, which is more than a day after today, 2027-01-09 in UTC\n",
+    }
+
+    preview = run_command("{command} {date} --preview")
+    expect preview.stdout.contains("3600.00  7200.00    -3600.00\n")
+    expect read_file("fleet.json") == example
+    expect run_command("{command} 2027-01-10") == preview
+  })
+}
+
+test "a closing with no file, car or date exits with 2" with scenarios {
+  with_example(() => {
+    expect run_command("close x --car TX-103 --on 2026-01-01{each("", " --preview")}")
+      == CommandResult { exit_code: 2, stderr: "mileage: \"x\": no such file or folder\n" }
+    expect run_command("close fleet.json --on 2026-01-01").exit_code == 2
+    expect run_command("close fleet.json --car TX-103").exit_code == 2
+  })
+}
+
+test "a closing and another command at once act as if one ran after the other" with scenarios {
+  first = close_example.replace("TX-103", "TX-101")
+  other = each(first, close_example.replace("TX-103", "TX-102"), settle_example)
+  with_example(() => check_concurrent(first, other))
+}
+
+test "whatever fails, all of a closing is saved or none of it" with scenarios {
+  with_example(() => check_all_or_nothing(close_example))
+}
+
+test "a lost bill exits with 3, and the closing stands" with scenarios {
+  with_example(() => {
+    process = start_command(close_example)
+    process.close_output()
+    expect process.wait_for_exit(1m) == 3
+    expect run_command(close_example) == refused("car TX-103: it has no open contract")
+  })
+}
+
+test "wherever the disk fails, a closing that's in the file is reported or warned of"
+    with scenarios {
+  with_example(() => {
+    changes_that_work = each(0..12)
+    main_host().edit_disk(disk => disk.failing_changes = [disk.changes_tried + changes_that_work])
+    outcome = run_command(close_example)
+    is_saved = read_file("fleet.json") != example
+    if outcome.exit_code == 0 {
+      expect is_saved and outcome.stdout == example_bill
+    } else {
+      expect outcome.exit_code == 2 and outcome.stdout == ""
+      expect not is_saved or outcome.stderr.contains("the closing may be in the fleet's file")
+    }
+  })
+}

@@ -1,6 +1,6 @@
-// Lays out a review's findings as a table for the garage.
+// Lays out a review's findings, or a closing, as a table for the garage.
 import unicode
-import ./fleet { Finding }
+import ./fleet { Finding, Statement }
 
 const headings: List<Text> = [
   "car", "outcome", "agreed km", "projected", "pooled", "services", "tires", "catch-up", "monthly",
@@ -35,6 +35,30 @@ fn row(finding: Finding) -> List<Text> {
     "{repricing.rewrite.monthly_charge}",
     "{repricing.rewrite.months_left}",
   ]
+}
+
+pub fn as_bill(statement: Statement) -> Text {
+  closing = statement.closing
+  figures = closing.figures
+  bill: List<List<Text>> = [
+    ["car", "ended", "months used", "driven km", "final price", "billed", "final bill"],
+    [
+      statement.car,
+      "{closing.ended_early else statement.term.end()}",
+      "{figures.months_used}",
+      "{figures.driven_km}",
+      "{figures.final_price}",
+      "{figures.billed}",
+      "{figures.final_bill}",
+    ],
+  ]
+
+  bill_table = unicode.format_table(bill, [:left, :left, :right, :right, :right, :right, :right])
+  if closing.rebates.is_empty() { return "{bill_table}\nNo rebate.\n" }
+
+  var rows: List<List<Text>> = [["matched with", "km", "rebate"]]
+  for rebate in closing.rebates { rows.push([rebate.car, "{rebate.km}", "{rebate.amount}"]) }
+  "{bill_table}\n{unicode.format_table(rows, [:left, :right, :right])}"
 }
 
 fn with_sign(number: Int) -> Text {

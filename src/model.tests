@@ -1,6 +1,7 @@
 // Runs fleets through their whole terms, a month at a time, beside a bookkeeper who knows the true
 // distances and writes down every bill. The bookkeeper uses none of the library's arithmetic.
 import time { Date }
+import ./closing { Figures }
 import ./contract { Contract, Rewrite }
 import ./fleet { Fleet }
 import ./helpers { day, sedan, signed, van }
@@ -23,33 +24,42 @@ data Account {
   pooled_km: Int = 0,
   monthly_charge: Int = 30_000,
   paid: Int = 30_000,
+  days_read: Int = 0,
+  is_closed: Bool = false,
+  waiting_km: Int = 0,  // Once it's closed, what's charged and unmatched. Credits are negative.
+  rebated: Int = 0,
 }
 
-fn Account.work_cost(self, km: Int) -> Int {
+fn Account.work_cost(self, km: Int, months: Int = 24) -> Int {
   var services = 0, tire_changes = 0
   match @kind {
     :sedan => {
-      while (services + 1) * 15_000 <= km or (services + 1) * 12 <= 24 { services += 1 }
+      while (services + 1) * 15_000 <= km or (services + 1) * 12 <= months { services += 1 }
       while (tire_changes + 1) * 40_000 <= km { tire_changes += 1 }
       services * 25_000 + tire_changes * 40_000
     }
     :van => {
       while (services + 1) * 20_000 <= km { services += 1 }
-      while (tire_changes + 1) * 50_000 <= km or (tire_changes + 1) * 18 <= 24 { tire_changes += 1 }
+      while (tire_changes + 1) * 50_000 <= km or (tire_changes + 1) * 18 <= months {
+        tire_changes += 1
+      }
+
       services * 38_000 + tire_changes * 70_000
     }
   }
 }
 
-fn Account.fair_price(self) -> Int {
-  km = @agreed_km - 100_000 - @pooled_km
+fn Account.fair_price(self) -> Int { @price_for(24, 100_000, @agreed_km) }
+
+fn Account.price_for(self, months: Int, signed_km: Int, priced_km: Int) -> Int {
+  km = priced_km - signed_km - @pooled_km
   distance = if km > 0 {
     (km * @kind.excess_rate + 50) / 100
   } else {
     (km * @kind.unused_rate - 50) / 100
   }
 
-  max(720_000 + @work_cost(@agreed_km) - @work_cost(100_000) + distance, 0)
+  max(30_000 * months + @work_cost(priced_km, months) - @work_cost(signed_km, months) + distance, 0)
 }
 
 // The part of a move to this distance that's left once it has undone any earlier charge or credit.
@@ -84,6 +94,61 @@ fn Account.book(edit self, rewrite: Rewrite, projected_km: Int) -> Int {
   received_km
 }
 
+// Checks and books a final bill.
+fn Account.close(edit self, months: Int, figures: Figures) {
+  signed_km = 100_000 * months / 24
+  agreed_km = @agreed_km * months / 24
+  priced_km = if agreed_km * 9 <= @driven_km * 10 <= agreed_km * 11 {
+    agreed_km
+  } else {
+    @driven_km
+  }
+
+  expect (figures.months_used, figures.driven_km, figures.billed.units)
+    == (months, @driven_km, @paid)
+
+  @paid += figures.final_bill.units
+  expect @paid == @price_for(months, signed_km, priced_km) and @paid == figures.final_price.units
+  @is_closed = true
+  @waiting_km = priced_km - signed_km - @pooled_km
+}
+
+// The car, kilometers and cents of each rebate that's due when the account at `at` is closed.
+fn book_rebates(edit accounts: List<Account>, cars: [Car], at: Int) -> List<(Text, Int, Int)> {
+  var rebates = List<(Text, Int, Int)>()
+  for other in 0..cars.size {
+    if cars[at].pool is none or cars[at].pool != cars[other].pool { continue }
+    if accounts[at].waiting_km * accounts[other].waiting_km >= 0 { continue }
+    (high, low) = if accounts[at].waiting_km > 0 { (at, other) } else { (other, at) }
+    rate = cars[high].kind.excess_rate - cars[low].kind.unused_rate
+    if rate <= 0 { continue }
+
+    km = min(accounts[high].waiting_km, -accounts[low].waiting_km)
+    cents = min((km * rate + 50) / 100, accounts[high].paid - accounts[high].rebated)
+    accounts[high].waiting_km -= km
+    accounts[low].waiting_km += km
+    accounts[high].rebated += cents
+    rebates.push(("car {other}", km, cents))
+  }
+
+  rebates
+}
+
+fn close_car(
+  edit fleet: Fleet,
+  edit accounts: List<Account>,
+  cars: [Car],
+  at: Int,
+  months: Int,
+  date: Date,
+) {
+  early_end = if months < 24 { day("2025-01-01").plus_months(months) } else { none }
+  closing = fleet.close("car {at}", date, early_end).closing
+  accounts[at].close(months, closing.figures)
+  expect closing.rebates.map(rebate => (rebate.car, Int(rebate.km), rebate.amount.units))
+    == book_rebates(edit accounts, cars, at)
+}
+
 data Trade { pool: Pool, new_km: Int, received_km: Int }
 
 // The pool's cars receive just what they give, and that's all of the smaller side's new distance.
@@ -98,7 +163,13 @@ fn check_pool(trades: [Trade]) {
 data Season { km_per_month: KmPerMonth, fitted_km: u16? }
 data Car { kind: Kind, pool: Pool?, seasons: [Season; 6] }
 
-fn run_fleet(cars: [Car], skips_review: [Bool; 24]) {
+type SaleMonth = Int where 1 <= it <= 23
+type Delay = Int where 0 <= it <= 3
+
+// A car is sold after this many months, and is billed and reviewed until its closing is entered.
+data Sale { months: SaleMonth, months_late: Delay }
+
+fn run_fleet(cars: [Car], skips_review: [Bool; 24], sales: [Sale?; 6] = [none; 6]) {
   var fleet = Fleet {
     plans: Map.of_pairs([("sedan", sedan()), ("van", van())]),
     contracts: List.filled_by(cars.size, at => {
@@ -112,6 +183,12 @@ fn run_fleet(cars: [Car], skips_review: [Bool; 24]) {
   for month in 0..24 {
     date = start.plus_months(month + 1) else panic("it's in range")
     for at, car in cars {
+      if month < 23 and not accounts[at].is_closed {
+        accounts[at].paid += accounts[at].monthly_charge
+      }
+
+      if sales[at] is some(sale) and month >= sale.months { continue }
+
       season = car.seasons[month / 4]
       dials[at] += season.km_per_month
       var reading = Reading { date, km: dials[at] }
@@ -123,7 +200,13 @@ fn run_fleet(cars: [Car], skips_review: [Bool; 24]) {
       fleet.contracts[at].readings.push(reading)
 
       accounts[at].driven_km += season.km_per_month
-      if month < 23 { accounts[at].paid += accounts[at].monthly_charge }
+      accounts[at].days_read = time.days_between(start, date)
+    }
+
+    for at in reverse 0..cars.size {
+      if sales[at] is some(sale) and min(sale.months + sale.months_late, 24) == month + 1 {
+        close_car(edit fleet, edit accounts, cars, at, sale.months, date)
+      }
     }
 
     if skips_review[month] { continue }
@@ -131,8 +214,9 @@ fn run_fleet(cars: [Car], skips_review: [Bool; 24]) {
     var trades = List<Trade>()
     for at, finding in fleet.settle(date) {
       edit account = accounts[at]
-      days = time.days_between(start, date)
-      if days < account.kind.min_days {
+      days = account.days_read
+      expect (finding.closed_on is not none) == account.is_closed
+      if account.is_closed or days < account.kind.min_days {
         expect finding.projected_km is none and finding.repricing is none
         continue
       }
@@ -154,7 +238,13 @@ fn run_fleet(cars: [Car], skips_review: [Bool; 24]) {
     for pool in Pool.all { check_pool(trades.filter(trade => trade.pool == pool)) }
   }
 
-  for account in accounts { expect account.paid == account.fair_price() }
+  for at in 0..cars.size {
+    if accounts[at].is_closed { continue }
+    expect accounts[at].paid == accounts[at].fair_price()
+    close_car(edit fleet, edit accounts, cars, at, 24, day("2027-01-01"))
+  }
+
+  expect fleet.settle(day("2027-01-01")).all(finding => finding.repricing is none)
 }
 
 test "each car pays for its distance once, whenever it's reviewed" (
@@ -162,6 +252,14 @@ test "each car pays for its distance once, whenever it's reviewed" (
   skips_review: [Bool; 24],
 ) {
   run_fleet(cars, skips_review)
+}
+
+test "each car's bills come to its final price, and its pool is rebated, whenever it's sold" (
+  cars: [Car; 6],
+  skips_review: [Bool; 24],
+  sales: [Sale?; 6],
+) {
+  run_fleet(cars, skips_review, sales)
 }
 
 fn city_car(kind: Kind, paces: [KmPerMonth; 6]) -> Car {
@@ -179,6 +277,27 @@ test "that holds when a pool's busy and idle cars keep changing places" {
       city_car(kind, [2001, 7003, 101, 8999, 303, 9000]),
     ],
     [false; 24],
+  )
+}
+
+test "that holds when they're sold at different times" {
+  kind = each(Kind.all)
+  run_fleet(
+    [
+      city_car(:sedan, [9000, 0, 0, 0, 9000, 9000]),
+      city_car(kind, [500, 9000, 9000, 9000, 0, 0]),
+      city_car(kind, [2001, 7003, 101, 8999, 303, 9000]),
+      city_car(:van, [1001; 6]),
+    ],
+    [each(false, true); 24],
+    [
+      Sale { months: each(3, 14, 23), months_late: 2 },
+      Sale { months: each(7, 18), months_late: 0 },
+      none,
+      Sale { months: 11, months_late: 1 },
+      none,
+      none,
+    ],
   )
 }
 

@@ -1,5 +1,6 @@
 #!/bin/sh
-# Settles a fleet of 20,000 cars in 5,000 pools, with monthly readings, and then settles it again.
+# Settles a fleet of 20,000 cars in 5,000 pools, with monthly readings, settles it again, and closes
+# two of them. Then it closes a contract that has thousands of matches.
 set -eu
 
 awk -v cars=20000 'BEGIN {
@@ -25,3 +26,34 @@ grep -qxF 'Rewritten: 20000 of 20000. Total catch-up: 6500000.00' first
 
 "$PROGRAM" settle fleet.json --on 2026-02-01 > second
 grep -qxF 'Rewritten: 0 of 20000. Total catch-up: 0.00' second
+
+# TX-0 and TX-1 are as in the example: one is credited for 4,000 km, and the other charged.
+"$PROGRAM" close fleet.json --car TX-1 --on 2026-02-01 --ended 2026-01-01 > third
+"$PROGRAM" close fleet.json --car TX-0 --on 2026-02-01 --ended 2026-01-01 > fourth
+grep -qx 'TX-1  *4000  120.00' fourth
+
+# One car's excess is matched with 5,000 closed contracts, each of which was credited for 500 km.
+awk -v cars=5000 'BEGIN {
+  print "{\"plans\": {\"flat\": {\"excess_per_km\": 0.05, \"unused_per_km\": 0.02,"
+  print "\"service\": {\"price\": 0, \"every_km\": 15000},"
+  print "\"tires\": {\"price\": 0, \"every_km\": 40000}}}, \"contracts\": ["
+  for (car = 0; car <= cars; car++) {
+    printf "%s{\"car\": \"TX-%d\", \"pool\": \"city\",", car ? "," : "", car
+    print "\"plan\": \"flat\", \"term\": {\"start\": \"2024-01-01\", \"months\": 24},"
+    print "\"distance_km\": 1000, \"monthly_charge\": 300, \"start_odometer_km\": 0,"
+    print "\"band\": {\"under_percent\": 10, \"over_percent\": 10},"
+    printf "\"readings\": [{\"date\": \"2026-01-01\", \"km\": %d}]", car ? 500 : 1000 + 500 * cars
+    if (car) {
+      print ", \"closing\": {\"date\": \"2026-01-01\", \"unmatched_km\": 500, \"rebates\": [],"
+      print "\"figures\": {\"months_used\": 24, \"driven_km\": 500, \"charged_km\": -500,"
+      print "\"rate_per_km\": 0.02, \"final_price\": 7190, \"billed\": 7200, \"final_bill\": -10}}"
+    }
+    print "}"
+  }
+  print "]}"
+}' > closed.json
+
+"$PROGRAM" close closed.json --car TX-0 --on 2026-01-01 > fifth
+[ "$(grep -c ' 500   15.00$' fifth)" = 5000 ]
+"$PROGRAM" review closed.json --on 2026-01-01 > sixth
+[ "$(grep -c ' closed ' sixth)" = 5001 ]

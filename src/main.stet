@@ -73,7 +73,11 @@ fn refuse_future(action: Str, date: Date) {
   if time.days_between(today, date) > 1 { fail FutureDate { action, date, today } }
 }
 
-fn file_contents(taxis: Fleet) -> List<u8> { concat([json.pretty(json.encode(taxis)), "\n"]) }
+fn file_contents(taxis: Fleet) -> List<u8> {
+  var text = json.pretty(json.encode(taxis))
+  text.push('\n')
+  text.into_bytes()
+}
 
 fn review(path: Path, date: Date) -> List<Finding> {
   claim never uses files except [files.read]

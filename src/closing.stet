@@ -1,11 +1,13 @@
 // The final bill of a contract that has ended, early or at the end of its term.
 import time { Date }
-import ./contract { Contract }
+import ./contract { Contract, is_in_band }
 import ./odometer { Milestone }
 import ./plan { Plan }
 import ./projection
 import ./term { Months }
 import ./units { Km, Money, Price, PricePerKm, max_km }
+
+part closing_rules
 
 // Pooled distance isn't scaled, so this can be more than the car has driven.
 pub type ChargedKm = Int where -2 * max_km <= it <= 2 * max_km
@@ -70,6 +72,12 @@ pub fn final_figures(
   date: Date,
   early_end: Date?,
 ) -> Figures {
+  proved require are_milestones_of(milestones, contract)
+
+  claim succeeds
+    == (can_close(contract, date, early_end) and fits_limits(contract, plan, date, early_end))
+  claim if succeeds { are_final(result, contract, plan, date, early_end) }
+
   term = contract.term
   driven_km = Km.of(distance_driven(contract, milestones, date, early_end))
     else fail Obstacle.distance_too_large
@@ -102,6 +110,10 @@ internal fn Closing.still_holds(
   plan: Plan,
   milestones: [Milestone],
 ) -> Bool {
+  proved require are_milestones_of(milestones, contract)
+
+  claim result == is_due(self, contract, plan)
+
   figures = final_figures(contract, plan, milestones, @date, @ended_early) catch _ { return false }
   figures == @figures
 }
@@ -112,6 +124,18 @@ fn distance_driven(
   date: Date,
   early_end: Date?,
 ) -> Int {
+  proved require are_milestones_of(milestones, contract)
+
+  claim succeeds == can_close(contract, date, early_end)
+  claim if succeeds { result == km_driven(contract, date, early_end) }
+
+  proof projection.order_is_ignored(
+    contract.term,
+    odometer.as_points(milestones),
+    history_of(contract),
+    date,
+    0,
+  )
   end = contract.term.end()
   if early_end is some(ended) {
     if not (contract.term.start < ended < end) { fail Obstacle.end_outside_term(ended) }

@@ -119,7 +119,13 @@ internal fn Contract.agreed_price(self) -> Money {
 
 // All that's billed up to and including this date, which can't be before the last rewrite.
 internal fn Contract.billed_by(self, date: Date) -> Money {
+  claim result.units == @cents_billed_by(date)
+
   @agreed_price() - @agreed_charge() * @term.months_left(date)
+}
+
+pub spec fn Contract.cents_billed_by(self, date: Date) -> Int {
+  @cents_billed_in_all(@rewrites) - @agreed_charge().units * @term.bills_after(date)
 }
 
 // What the garage bills from the start to the end of the term, if these are the rewrites.

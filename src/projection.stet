@@ -71,7 +71,7 @@ spec fn first_after(term: Term, points: [(Date, Int)], date: Date) -> (Date, Int
 }
 
 // These two stand in for `max` and `min`, which can't take a proof's unlimited numbers.
-spec fn latest_of(points: [(Date, Int)]) -> (Date, Int)? {
+pub spec fn latest_of(points: [(Date, Int)]) -> (Date, Int)? {
   claim (result is none) == (points.size == 0)
   claim if result is some(latest) {
     (any point in points { point == latest }) and every point in points { point <= latest }

@@ -39,8 +39,19 @@ pub fn Term.months_left(self, date: Date) -> MonthsLeft {
 internal fn Term.months_begun_before(self, date: Date) -> Months {
   require date > @start
 
+  claim result == @months_begun(date)
+
   eve = date.plus_days(-1) else panic("the start is an earlier day")
+  proof each_month_is_begun_or_unbilled(self, eve, date, @months)
   @months - @months_left(eve)
+}
+
+pub spec fn Term.months_begun(self, date: Date) -> Int {
+  range_list(0, @months).count(month => @begins_before(month, date))
+}
+
+spec fn Term.begins_before(self, month: Int, date: Date) -> Bool {
+  0 <= month < @months and @start.plus_months(month) is some(first_day) and first_day < date
 }
 
 pub spec fn Term.bills_after(self, date: Date) -> Int {

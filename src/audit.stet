@@ -75,9 +75,11 @@ pub fn check_records(contracts: [Contract], date: Date) {
 pub spec fn are_consistent(contracts: [Contract], date: Date) -> Bool {
   opaque
   names_are_clean(contracts)
+    and (every contract in contracts { closing_fits(contract, date) })
     and has_no_overlap(contracts)
     and renewals_connect(contracts)
     and pools_balance(contracts)
+    and rebates.are_sound(contracts)
     and every contract in contracts { rewrites_fit(contract, date) }
 }
 
@@ -92,6 +94,20 @@ spec fn is_clean(name: Str) -> Bool {
   opaque
   chars = name.char_list()
   chars.size > 0 and not chars[0].is_space() and not chars[chars.size - 1].is_space()
+}
+
+// A closing is after its contract's rewrites, and isn't after the review.
+pub spec fn closing_fits(contract: Contract, review_date: Date) -> Bool {
+  closing = contract.closing else return true
+  ends_in_term(contract)
+    and closing.date <= review_date
+    and every rewrite in contract.rewrites { rewrite.date <= closing.date }
+}
+
+spec fn ends_in_term(contract: Contract) -> Bool {
+  if contract.closing?.ended_early is some(ended) {
+    contract.term.start < ended < contract.term.end()
+  }
 }
 
 // No car has two contracts for the same day.
@@ -188,10 +204,12 @@ fn is_padded(name: Str) -> Bool {
 }
 
 fn check_closing_dates(contract: Contract, review_date: Date) {
+  claim succeeds == closing_fits(contract, review_date)
+
   closing = contract.closing else return
-  ends_in_term =
+  is_in_term =
     closing.ended_early is not some(ended) or contract.term.start < ended < contract.term.end()
-  if not ends_in_term or contract.rewrites.any(rewrite => rewrite.date > closing.date) {
+  if not is_in_term or contract.rewrites.any(rewrite => rewrite.date > closing.date) {
     fail Inconsistency.closing_out_of_place(contract.car, closing.date)
   }
 
@@ -199,6 +217,8 @@ fn check_closing_dates(contract: Contract, review_date: Date) {
 }
 
 fn check_overlaps(contracts: [Contract]) {
+  proved require every contract in contracts { ends_in_term(contract) }
+
   claim succeeds == has_no_overlap(contracts)
 
   var terms = contracts.map(contract => Cover {
@@ -221,6 +241,8 @@ fn check_overlaps(contracts: [Contract]) {
 }
 
 fn check_renewals(contracts: [Contract]) {
+  proved require every contract in contracts { ends_in_term(contract) }
+
   claim if has_no_overlap(contracts) { succeeds == renewals_connect(contracts) }
 
   in_order = contracts.sorted_by(contract => (contract.car[..], contract.term.start))

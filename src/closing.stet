@@ -7,7 +7,7 @@ import ./projection
 import ./term { Months }
 import ./units { Km, Money, Price, PricePerKm, max_km }
 
-part closing_rules
+part closing_rules, proofs/closing
 
 // Pooled distance isn't scaled, so this can be more than the car has driven.
 pub type ChargedKm = Int where -2 * max_km <= it <= 2 * max_km

@@ -98,6 +98,16 @@ pub fn Fleet.review(self, date: Date) -> List<Finding> fails Inconsistency | Bad
     }
   }
 
+  // A closed contract is shown as closed, and is never billed again.
+  claim if succeeds {
+    every i in 0..result.size {
+      result[i].closed_on == @contracts[i].closing?.date
+        and if @contracts[i].closing is not none {
+          result[i].projected_km is none and result[i].repricing is none
+        }
+    }
+  }
+
   claim if succeeds { counts_no_km_twice(@contracts, result) }
 
   claim if succeeds {
@@ -272,6 +282,10 @@ fn Fleet.plan_for(self, contract: Contract) -> Plan {
 }
 
 fn milestones_of(contract: Contract) -> List<Milestone> {
+  claim succeeds
+    == odometer.are_sound(contract.term.start, contract.start_odometer_km, contract.readings)
+  claim if succeeds { closing.are_milestones_of(result, contract) }
+
   odometer.milestones(
     contract.term.start, contract.start_odometer_km, contract.readings,
   ) catch problem {
@@ -338,7 +352,9 @@ fn Fleet.finding(
   }
 
   claim if succeeds {
-    result.car == contract.car and result.agreed_km == contract.agreed_km()
+    result.car == contract.car
+      and result.agreed_km == contract.agreed_km()
+      and result.closed_on == contract.closing?.date
   }
 
   claim if succeeds {

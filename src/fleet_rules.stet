@@ -1,4 +1,4 @@
-// The terms that the claims on `Fleet.review` and `Fleet.settle` are stated in. None of this runs.
+// The terms that the claims on the library's calls are stated in. None of this runs.
 part of fleet
 
 // The records agree with each other, and each contract is fit to review.
@@ -16,13 +16,15 @@ spec fn Fleet.is_up_to_date(self, contract: Contract, date: Date) -> Bool {
   0 <= km <= 9_999_999 and is_in_band(contract.band, contract.agreed_km(), km)
 }
 
-// The contract has sound readings, and a plan that still gives the price that was settled.
+// The contract has sound readings, and a plan that still gives the price that was settled, and
+// the figures of any closing.
 pub spec fn Fleet.can_review(self, contract: Contract) -> Bool {
   opaque
   plan = @plans.get(contract.plan) else return false
   contract.cents_billed_in_all(contract.rewrites)
       == contract.cents_due(plan, contract.agreed_km(), contract.pooled_km())
     and odometer.are_sound(contract.term.start, contract.start_odometer_km, contract.readings)
+    and if contract.closing is some(recorded) { closing.is_due(recorded, contract, plan) }
 }
 
 // The projection is within its limit, and so is any rewrite, however much of it the pool offsets.
@@ -37,9 +39,10 @@ pub spec fn Fleet.fits_limits(self, contract: Contract, date: Date) -> Bool {
     }
 }
 
-// The projection that all of the contract's readings and its own plan give.
+// The projection that all of the contract's readings and its own plan give, if it's open.
 pub spec fn Fleet.expected_km(self, contract: Contract, date: Date) -> Int? {
   opaque
+  if contract.closing is not none { return none }
   plan = try @plans.get(contract.plan)
   history = odometer.history(contract.start_odometer_km, contract.readings)
   projection.expected_km(contract.term, history, date, plan.min_history_days)
@@ -54,17 +57,23 @@ pub spec fn erases_no_distance(contract: Contract, date: Date, projected_km: Km?
   }
 }
 
-// No kilometer on a car's odometer is in the projections of both a contract and its renewal.
+// No kilometer on a car's odometer is counted in both a contract and its renewal.
 pub spec fn counts_no_km_twice(contracts: [Contract], findings: [Finding]) -> Bool {
   opaque
   findings.size == contracts.size and every i in 0..findings.size {
     every j in 0..findings.size {
       if audit.is_renewal(contracts, contracts[i], contracts[j])
-          and findings[j].projected_km is not none {
-        findings[i].projected_km is some(km) and km <= km_before_renewal(contracts[i], contracts[j])
+          and counted_km(contracts[j], findings[j].projected_km) is not none {
+        counted_km(contracts[i], findings[i].projected_km) is some(km)
+          and km <= km_before_renewal(contracts[i], contracts[j])
       }
     }
   }
+}
+
+// The distance that a contract was closed with, or else its projection.
+spec fn counted_km(contract: Contract, projected_km: Km?) -> Km? {
+  if contract.closing is some(recorded) { recorded.figures.driven_km } else { projected_km }
 }
 
 // The distance from a contract's start to the point on the odometer that its renewal counts from.

@@ -6,6 +6,8 @@ import ./closing { Closing, Figures, Rebate, UnmatchedKm }
 import ./contract { Contract }
 import ./units { Money }
 
+part rebate_rules, proofs/rebates
+
 // Matches the contract at `at`, which has just been closed, with each of the others in turn.
 pub fn match_up(edit contracts: List<Contract>, at: Size) {
   for other in 0..contracts.size {
@@ -62,8 +64,14 @@ fn book(edit contract: Contract, take rebate: Rebate) {
 // Fails unless each match is still as it was recorded, on both of its sides. Otherwise its
 // kilometers could be matched again.
 pub fn check(contracts: [Contract]) {
+  proved require are_distinct(contracts)
+
+  claim succeeds == are_sound(contracts)
+
   var places = Map<(Text, Date), Size>()
   for at, contract in contracts {
+    invariant is_index_of(places, contracts[..at])
+
     if contract.closing is not none { places[(contract.car, contract.term.start)] = at }
   }
 
@@ -71,6 +79,10 @@ pub fn check(contracts: [Contract]) {
 }
 
 fn check_closing(contract: Contract, contracts: [Contract], places: Map<(Text, Date), Size>) {
+  proved require are_distinct(contracts), is_index_of(places, contracts)
+
+  claim succeeds == is_accounted_for(contract, contracts)
+
   closing = contract.closing else return
   matched_km = closing.rebates.sum(rebate => rebate.km)
   if matched_km + closing.unmatched_km != closing.figures.charged_km.abs() {
@@ -78,7 +90,10 @@ fn check_closing(contract: Contract, contracts: [Contract], places: Map<(Text, D
   }
 
   var rebated: Money = 0
-  for rebate in closing.rebates {
+  for done, rebate in closing.rebates {
+    invariant rebated.units == cents_of(closing.rebates[..done])
+    invariant every k in 0..done { has_other_side(contract, k, contracts) }
+
     place = places.get((rebate.car, rebate.start))
     if place is not some(at) or not agrees(contract, rebate, rebated, contracts[at]) {
       fail Inconsistency.broken_match(contract.car, rebate.car)
@@ -91,6 +106,8 @@ fn check_closing(contract: Contract, contracts: [Contract], places: Map<(Text, D
 // Whether `other` lists just this match with `own`. `rebated` is the total of own's earlier ones,
 // which is why the amount is checked from the charged side.
 fn agrees(own: Contract, rebate: Rebate, rebated: Money, other: Contract) -> Bool {
+  claim result == is_match(own, rebate, rebated.units, other)
+
   (charged, credited) = pair_up(own, other) else return false
   is_charged = (own.closing?.figures.charged_km else 0) > 0
   if is_charged
@@ -99,6 +116,6 @@ fn agrees(own: Contract, rebate: Rebate, rebated: Money, other: Contract) -> Boo
   }
 
   listed = if is_charged { credited.rebates[..] } else { charged.rebates[..] }
-  listed.filter(entry => entry.car == own.car and entry.start == own.term.start)
-    == [other_side(rebate, own)]
+  listed.has(other_side(rebate, own))
+    and listed.count(entry => entry.car == own.car and entry.start == own.term.start) == 1
 }

@@ -2,6 +2,7 @@
 part of audit
 
 proof fn neighbors_decide(contracts: [Contract], terms: [Cover]) {
+  require every contract in contracts { ends_in_term(contract) }
   require is_permutation(terms, contracts.map(contract => cover_of(contract)))
   require every j in 0..terms.size {
     every i in 0..j {
@@ -34,6 +35,7 @@ proof fn neighbors_decide(contracts: [Contract], terms: [Cover]) {
 spec fn connects(a: Contract, b: Contract) -> Bool { a.car != b.car or hands_over(a, b) }
 
 proof fn neighbors_are_renewals(contracts: [Contract], in_order: [Contract]) {
+  require every contract in contracts { ends_in_term(contract) }
   require is_permutation(in_order, contracts)
   require every j in 0..in_order.size {
     every i in 0..j {
@@ -81,4 +83,27 @@ proof fn next_to_start(in_order: [Contract], earlier: Int, later: Int) {
 
   claim is_renewal(in_order, in_order[earlier], in_order[later])
     == (later == earlier + 1 and in_order[earlier].car == in_order[later].car)
+}
+
+// Renewals go by the cars, terms, readings and early ends alone.
+pub proof fn renewals_still_connect(before: [Contract], after: [Contract]) {
+  require renewals_connect(before), after.size == before.size
+  require every i in 0..before.size {
+    after[i].car == before[i].car
+      and after[i].term == before[i].term
+      and after[i].start_odometer_km == before[i].start_odometer_km
+      and after[i].readings == before[i].readings
+      and after[i].closing?.ended_early == before[i].closing?.ended_early
+  }
+
+  claim renewals_connect(after)
+
+  prove every i in 0..after.size {
+    every j in 0..after.size {
+      if is_renewal(after, after[i], after[j]) { hands_over(after[i], after[j]) }
+    }
+  } by {
+    prove is_renewal(after, after[i], after[j]) == is_renewal(before, before[i], before[j])
+    prove hands_over(after[i], after[j]) == hands_over(before[i], before[j])
+  }
 }

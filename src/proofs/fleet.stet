@@ -32,6 +32,14 @@ proof fn nothing_is_left_to_bill(before: Fleet, findings: [Finding], after: Flee
   }
 
   prove audit.has_no_overlap(after.contracts)
+  prove every i in 0..findings.size {
+    before.contracts[i].closing is none or after.contracts[i] == before.contracts[i]
+  }
+
+  prove every contract in after.contracts { audit.closing_fits(contract, date) }
+
+  audit.renewals_still_connect(before.contracts, after.contracts)
+  rebates.open_contracts_have_no_part(before.contracts, after.contracts)
 }
 
 proof fn renewals_count_new_km(fleet: Fleet, findings: [Finding], date: Date) {
@@ -48,8 +56,9 @@ proof fn renewals_count_new_km(fleet: Fleet, findings: [Finding], date: Date) {
   prove every i in 0..findings.size {
     every j in 0..findings.size {
       if audit.is_renewal(contracts, contracts[i], contracts[j])
-          and findings[j].projected_km is not none {
-        findings[i].projected_km is some(km) and km <= km_before_renewal(contracts[i], contracts[j])
+          and counted_km(contracts[j], findings[j].projected_km) is not none {
+        counted_km(contracts[i], findings[i].projected_km) is some(km)
+          and km <= km_before_renewal(contracts[i], contracts[j])
       }
     }
   } by {
@@ -64,15 +73,18 @@ proof fn stops_at_the_closing_reading(
   renewal: Contract,
   date: Date,
 ) {
+  spec is_counted = renewal.closing is not none or fleet.expected_km(renewal, date) is not none
+
   require fleet.can_review(contract), fleet.can_review(renewal)
   require projected_km == fleet.expected_km(contract, date),
     erases_no_distance(contract, date, projected_km)
+  require audit.closing_fits(renewal, date)
 
-  claim if audit.hands_over(contract, renewal) and fleet.expected_km(renewal, date) is not none {
-    projected_km is some(km) and km <= km_before_renewal(contract, renewal)
+  claim if audit.hands_over(contract, renewal) and is_counted {
+    counted_km(contract, projected_km) is some(km) and km <= km_before_renewal(contract, renewal)
   }
 
-  if not audit.hands_over(contract, renewal) or fleet.expected_km(renewal, date) is none { return }
+  if not audit.hands_over(contract, renewal) or not is_counted { return }
   prove any reading in renewal.readings { reading.date <= date }
   prove renewal.term.start <= date
   readings = contract.readings
@@ -90,6 +102,11 @@ proof fn stops_at_the_closing_reading(
 
   history = odometer.history(contract.start_odometer_km, readings)
   limit_km = km_before_renewal(contract, renewal)
+  if contract.closing is some(recorded) {
+    closing.stops_at_the_last_reading(contract, recorded.date, recorded.ended_early, limit_km)
+    return
+  }
+
   prove any i in 0..readings.size {
     contract.term.end() <= readings[i].date <= date
       and odometer.driven_by(readings[i], contract.start_odometer_km, readings) <= limit_km

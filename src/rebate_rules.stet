@@ -90,3 +90,48 @@ spec fn is_index_of(places: Map<(Text, Date), Size>, contracts: [Contract]) -> B
       contract.closing is none or places.has((contract.car, contract.term.start))
     }
 }
+
+// The contract at `at` is matched with all that it can be, in the list's order. Each of the others
+// gains one match with it, or stays as it was.
+pub spec fn is_matched_up(before: [Contract], after: [Contract], at: Int) -> Bool {
+  after.size == before.size and 0 <= at < after.size and every k in 0..after.size {
+    (k == at or after[k] == before[k] or gains_one_match(before[k], after[k], after[at]))
+      and not can_match_more(after[at], after[k])
+      and every j in 0..k { is_in_turn(before, after, at, j, k) }
+  }
+}
+
+// If the contract at `k` is matched, the one at `j` had nothing more to match.
+spec fn is_in_turn(before: [Contract], after: [Contract], at: Int, j: Int, k: Int) -> Bool {
+  after.size == before.size
+    and 0 <= at < after.size
+    and 0 <= j < k < after.size
+    and (k == at
+      or after[k] == before[k]
+      or not may_match(after[at], after[j])
+      or waiting_km(after[j]) == 0)
+}
+
+spec fn can_match_more(a: Contract, b: Contract) -> Bool {
+  may_match(a, b) and waiting_km(a) > 0 and waiting_km(b) > 0
+}
+
+spec fn waiting_km(contract: Contract) -> Int { contract.closing?.unmatched_km else 0 }
+
+spec fn gains_one_match(before: Contract, after: Contract, other: Contract) -> Bool {
+  rebate = rebates_of(after).last() else return false
+  names(rebate, other) and is_booked(before, after, rebate)
+}
+
+spec fn is_booked(before: Contract, after: Contract, rebate: Rebate) -> Bool {
+  only_matches_differ(before, after)
+    and rebates_of(after) == rebates_of(before) + [rebate]
+    and waiting_km(after) == waiting_km(before) - rebate.km
+}
+
+pub spec fn only_matches_differ(before: Contract, after: Contract) -> Bool {
+  after == Contract { ..before, closing: after.closing }
+    and after.closing?.date == before.closing?.date
+    and after.closing?.ended_early == before.closing?.ended_early
+    and after.closing?.figures == before.closing?.figures
+}

@@ -10,16 +10,46 @@ part rebate_rules, proofs/rebates
 
 // Matches the contract at `at`, which has just been closed, with each of the others in turn.
 pub fn match_up(edit contracts: List<Contract>, at: Size) {
+  spec before = old contracts
+
+  proved require at < contracts.size, rebates_of(contracts[at]).size == 0
+  proved require are_distinct(contracts), are_sound(contracts)
+
+  claim are_sound(contracts) and is_matched_up(before, contracts, at)
+  claim only_matches_differ(before[at], contracts[at])
+
   for other in 0..contracts.size {
+    invariant contracts.size == before.size and are_sound(contracts)
+    invariant every i in 0..before.size { only_matches_differ(before[i], contracts[i]) }
+    invariant every i in other..before.size { i == at or contracts[i] == before[i] }
+    invariant every i in other..before.size { not lists(contracts[at], before[i]) }
+    invariant every i in 0..other {
+      i == at or contracts[i] == before[i] or gains_one_match(before[i], contracts[i], before[at])
+    }
+
+    invariant every i in 0..other { not can_match_more(contracts[at], contracts[i]) }
+    invariant every k in 0..other {
+      every j in 0..k { is_in_turn(before, contracts, at, j, k) }
+    }
+
     rebate = rebate_for(contracts[at], contracts[other]) else continue
     counterpart = other_side(rebate, contracts[at])
+    spec earlier = contracts
     book(edit contracts[at], rebate)
     book(edit contracts[other], counterpart)
+    proof a_new_match_is_sound(earlier, contracts, at, other, rebate, counterpart)
   }
 }
 
 // What `own` would list if all that can be were matched with `other`.
 fn rebate_for(own: Contract, other: Contract) -> Rebate? {
+  claim (result is not none) == can_match_more(own, other)
+  claim if result is some(rebate) {
+    names(rebate, other)
+      and rebate.km == min(waiting_km(own), waiting_km(other))
+      and is_priced(own, other, rebate)
+  }
+
   (charged, credited) = try pair_up(own, other)
   km = min(charged.unmatched_km, credited.unmatched_km)
   if km == 0 { return none }
@@ -55,7 +85,9 @@ fn other_side(rebate: Rebate, owner: Contract) -> Rebate {
   Rebate { ..rebate, car: owner.car, start: owner.term.start }
 }
 
-fn book(edit contract: Contract, take rebate: Rebate) {
+fn book(edit contract: Contract, rebate: Rebate) {
+  claim is_booked(old contract, contract, rebate)
+
   edit closing = contract.closing else panic("only closed contracts are matched")
   closing.unmatched_km -= rebate.km
   closing.rebates.push(rebate)

@@ -108,6 +108,10 @@ pub fn Fleet.review(self, date: Date) -> List<Finding> fails Inconsistency | Bad
     }
   }
 
+  claim if succeeds {
+    every contract in @contracts { is_paid_up(contract) }
+  }
+
   claim if succeeds { counts_no_km_twice(@contracts, result) }
 
   claim if succeeds {
@@ -187,6 +191,7 @@ pub fn Fleet.review(self, date: Date) -> List<Finding> fails Inconsistency | Bad
   }
 
   proof renewals_count_new_km(self, findings, date)
+  proof closed_contracts_are_paid_up(self, date)
   findings
 }
 
@@ -233,6 +238,36 @@ pub fn Fleet.settle(edit self, date: Date) -> List<Finding> fails Inconsistency 
 // `early_end`, the contract has to have run its whole term.
 pub fn Fleet.close(edit self, car: Str, date: Date, early_end: Date? = none) -> Statement
     fails Inconsistency | BadContract | CannotClose {
+  spec before = old @contracts
+  spec place = (old self).earliest_open(car)
+
+  claim if fails { identical(self, old self) }
+  claim identical(@plans, old @plans)
+  claim succeeds
+    == ((old self).review(date) succeeds
+      and place is some(at)
+      and (old self).is_ready_to_close(before[at], date, early_end))
+
+  // That contract gains the closing that's reported, and nothing else in it changes.
+  claim if succeeds {
+    result.closing.date == date and result.closing.ended_early == early_end
+  }
+
+  claim if succeeds {
+    place is some(at) and at < @contracts.size and is_closed_by(before[at], result, @contracts[at])
+  }
+
+  // The others only gain their matches with it.
+  claim if succeeds {
+    place is some(at) and rebates.is_matched_up(before, @contracts, at)
+  }
+
+  // So each closing, this one included, has the figures and rebates that the rules give.
+  claim if succeeds { @is_sound(date) }
+  claim if succeeds {
+    every contract in @contracts { is_paid_up(contract) }
+  }
+
   _ = @review(date)
   at = @earliest_open(car) else fail CannotClose { car, obstacle: :no_open_contract }
   contract = @contracts[at]
@@ -251,7 +286,12 @@ pub fn Fleet.close(edit self, car: Str, date: Date, early_end: Date? = none) -> 
     rebates: [],
   }
 
+  spec unmatched = @contracts
+  proof rebates.open_contracts_have_no_part(before, unmatched)
+  proof audit.starts_are_distinct(before, date)
   rebates.match_up(edit @contracts, at)
+  proof closing_keeps_it_sound(old self, self, at, date)
+  proof closed_contracts_are_paid_up(self, date)
   closing = @contracts[at].closing else panic("it was just closed")
   Statement { car, term: @contracts[at].term, closing }
 }
@@ -264,8 +304,12 @@ pub fn Fleet.preview_close(take self, car: Str, date: Date, early_end: Date? = n
 }
 
 fn Fleet.earliest_open(self, car: Str) -> Size? {
+  claim is_earliest_open(@contracts, car, result)
+
   var earliest: Size? = none
   for at, contract in @contracts {
+    invariant is_earliest_open(@contracts[..at], car, earliest)
+
     if contract.car != car or contract.closing is not none { continue }
     if earliest is not some(other) or contract.term.start < @contracts[other].term.start {
       earliest = at

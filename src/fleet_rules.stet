@@ -155,3 +155,44 @@ pub spec fn is_recorded(before: Contract, finding: Finding, after: Contract) -> 
   after == Contract { ..before, rewrites: after.rewrites }
     and after.rewrites == before.rewrites + [repricing.rewrite]
 }
+
+// This is the place of the car's open contract that starts first, or none if it has no open one.
+pub spec fn is_earliest_open(contracts: [Contract], car: Str, place: Int?) -> Bool {
+  at = place else return every contract in contracts { not is_open_for(contract, car) }
+  0 <= at < contracts.size and is_open_for(contracts[at], car) and every contract in contracts {
+    if is_open_for(contract, car) { contracts[at].term.start <= contract.term.start }
+  }
+}
+
+spec fn is_open_for(contract: Contract, car: Str) -> Bool {
+  contract.car == car and contract.closing is none
+}
+
+pub spec fn Fleet.is_ready_to_close(
+  self,
+  contract: Contract,
+  date: Date,
+  early_end: Date?,
+) -> Bool {
+  plan = @plans.get(contract.plan) else return false
+  closing.can_close(contract, date, early_end)
+    and closing.fits_limits(contract, plan, date, early_end)
+}
+
+pub spec fn is_closed_by(before: Contract, statement: Statement, after: Contract) -> Bool {
+  statement.car == before.car
+    and statement.term == before.term
+    and after == Contract { ..before, closing: statement.closing }
+}
+
+// If the contract is closed, its bills add up to its final price, and none is from after the
+// closing. Its refund and the rebates on its charge come to no more than it was billed.
+pub spec fn is_paid_up(contract: Contract) -> Bool {
+  opaque
+  Closing { date, figures, .. } = contract.closing else return true
+  billed = contract.cents_billed_by(date)
+  rebated = if figures.charged_km > 0 { rebates.cents_of(rebates.rebates_of(contract)) } else { 0 }
+  billed + figures.final_bill.units == figures.final_price.units
+    and (every rewrite in contract.rewrites { rewrite.date <= date })
+    and rebated - figures.final_bill.units <= billed
+}

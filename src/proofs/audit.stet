@@ -85,7 +85,8 @@ proof fn next_to_start(in_order: [Contract], earlier: Int, later: Int) {
     == (later == earlier + 1 and in_order[earlier].car == in_order[later].car)
 }
 
-// Renewals go by the cars, terms, readings and early ends alone.
+// Renewals go by the cars, terms, readings and early ends alone. A contract that's been handed over
+// has a reading after its term, so it can't be ended early.
 pub proof fn renewals_still_connect(before: [Contract], after: [Contract]) {
   require renewals_connect(before), after.size == before.size
   require every i in 0..before.size {
@@ -93,7 +94,8 @@ pub proof fn renewals_still_connect(before: [Contract], after: [Contract]) {
       and after[i].term == before[i].term
       and after[i].start_odometer_km == before[i].start_odometer_km
       and after[i].readings == before[i].readings
-      and after[i].closing?.ended_early == before[i].closing?.ended_early
+      and (after[i].closing?.ended_early == before[i].closing?.ended_early
+        or is_still_running(before[i]))
   }
 
   claim renewals_connect(after)
@@ -104,6 +106,17 @@ pub proof fn renewals_still_connect(before: [Contract], after: [Contract]) {
     }
   } by {
     prove is_renewal(after, after[i], after[j]) == is_renewal(before, before[i], before[j])
-    prove hands_over(after[i], after[j]) == hands_over(before[i], before[j])
+    prove if hands_over(before[i], before[j]) { hands_over(after[i], after[j]) }
   }
+}
+
+spec fn is_still_running(contract: Contract) -> Bool {
+  contract.closing is none
+    and every reading in contract.readings { reading.date < contract.term.end() }
+}
+
+pub proof fn starts_are_distinct(contracts: [Contract], date: Date) {
+  require are_consistent(contracts, date)
+
+  claim rebates.are_distinct(contracts)
 }

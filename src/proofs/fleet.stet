@@ -1,5 +1,5 @@
-// Why a fleet that has just been settled is sound, and has every projection inside its band, and
-// why a contract's projection stops where its renewal starts.
+// Why a fleet that has just been settled is sound, and has every projection inside its band, why a
+// contract's distance stops where its renewal starts, and why a closing leaves the fleet sound.
 part of fleet
 
 spec fn Fleet.is_right(self, contract: Contract, finding: Finding, date: Date) -> Bool {
@@ -115,4 +115,51 @@ proof fn stops_at_the_closing_reading(
   plan = fleet.plans.get(contract.plan) else return
   projection.a_finished_term_is_projected(contract.term, history, date, plan.min_history_days)
   prove projected_km is not none
+}
+
+proof fn closing_keeps_it_sound(before: Fleet, after: Fleet, at: Int, date: Date) {
+  require before.is_sound(date), identical(before.plans, after.plans)
+  require after.contracts.size == before.contracts.size, 0 <= at < before.contracts.size
+  require before.contracts[at].closing is none
+  require after.contracts[at]
+    == Contract { ..before.contracts[at], closing: after.contracts[at].closing }
+  require after.contracts[at].closing is some(made)
+    and made.date == date
+    and before.plans.get(before.contracts[at].plan) is some(plan)
+    and closing.is_due(made, before.contracts[at], plan)
+  require every i in 0..before.contracts.size {
+    i == at or rebates.only_matches_differ(before.contracts[i], after.contracts[i])
+  }
+
+  require rebates.are_sound(after.contracts)
+
+  claim after.is_sound(date)
+
+  prove every i in 0..before.contracts.size {
+    after.can_review(after.contracts[i])
+      and audit.closing_fits(after.contracts[i], date)
+      and audit.rewrites_fit(after.contracts[i], date)
+  } by {
+    prove before.can_review(before.contracts[i])
+    prove audit.closing_fits(before.contracts[i], date)
+      and audit.rewrites_fit(before.contracts[i], date)
+  }
+
+  prove audit.names_are_clean(after.contracts)
+  prove audit.has_no_overlap(after.contracts)
+
+  audit.renewals_still_connect(before.contracts, after.contracts)
+  prove every pool: Text {
+    pool_balance(after.contracts, pool) == pool_balance(before.contracts, pool)
+  }
+
+  prove audit.pools_balance(after.contracts)
+}
+
+proof fn closed_contracts_are_paid_up(fleet: Fleet, date: Date) {
+  require fleet.is_sound(date)
+
+  claim every i in 0..fleet.contracts.size { is_paid_up(fleet.contracts[i]) } by {
+    rebates.rebates_stop_at_the_price(fleet.contracts, i)
+  }
 }

@@ -127,3 +127,16 @@ proof fn the_new_match_is_listed(
 
   claim is_match(new_own, rebate, cents_of(rebates_of(own)), new_other)
 }
+
+pub proof fn rebates_stop_at_the_price(contracts: [Contract], at: Int) {
+  require are_sound(contracts), 0 <= at < contracts.size
+
+  claim if contracts[at].closing is some(closing) and closing.figures.charged_km > 0 {
+    cents_of(closing.rebates) <= closing.figures.final_price.units
+  }
+
+  // The last one was limited to what the others had left.
+  listed = rebates_of(contracts[at])
+  prove is_accounted_for(contracts[at], contracts)
+  prove listed.size == 0 or has_other_side(contracts[at], listed.size - 1, contracts)
+}

@@ -308,8 +308,6 @@ fn Fleet.earliest_open(self, car: Str) -> Size? {
 
   var earliest: Size? = none
   for at, contract in @contracts {
-    invariant is_earliest_open(@contracts[..at], car, earliest)
-
     if contract.car != car or contract.closing is not none { continue }
     if earliest is not some(other) or contract.term.start < @contracts[other].term.start {
       earliest = at

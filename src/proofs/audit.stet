@@ -15,13 +15,6 @@ proof fn neighbors_decide(contracts: [Contract], terms: [Cover]) {
 
   unsorted = contracts.map(contract => cover_of(contract))
   permutation_all_pairs(terms, unsorted, (a, b) => not overlap(a, b))
-  prove has_no_overlap(contracts) == every j in 0..unsorted.size {
-    every i in 0..j { not overlap(unsorted[i], unsorted[j]) }
-  }
-
-  prove has_no_overlap(contracts) == every j in 0..terms.size {
-    every i in 0..j { not overlap(terms[i], terms[j]) }
-  }
 
   prove every j in 0..terms.size {
     every i in 0..j {

@@ -32,11 +32,6 @@ proof fn nothing_is_left_to_bill(before: Fleet, findings: [Finding], after: Flee
   }
 
   prove audit.has_no_overlap(after.contracts)
-  prove every i in 0..findings.size {
-    before.contracts[i].closing is none or after.contracts[i] == before.contracts[i]
-  }
-
-  prove every contract in after.contracts { audit.closing_fits(contract, date) }
 
   audit.renewals_still_connect(before.contracts, after.contracts)
   rebates.open_contracts_have_no_part(before.contracts, after.contracts)

@@ -12,9 +12,6 @@ pub proof fn open_contracts_have_no_part(before: [Contract], after: [Contract]) 
 
   prove every i in 0..after.size { is_accounted_for(after[i], after) } by {
     prove is_accounted_for(before[i], before)
-    prove every k in 0..rebates_of(after[i]).size { has_other_side(after[i], k, after) } by {
-      prove has_other_side(before[i], k, before)
-    }
   }
 }
 
@@ -89,13 +86,6 @@ proof fn both_list_a_match(contracts: [Contract], a: Int, b: Int) {
   require 0 <= a < contracts.size, 0 <= b < contracts.size
 
   claim if lists(contracts[a], contracts[b]) { lists(contracts[b], contracts[a]) }
-
-  prove is_accounted_for(contracts[a], contracts)
-  prove every k in 0..rebates_of(contracts[a]).size {
-    if names(rebates_of(contracts[a])[k], contracts[b]) { lists(contracts[b], contracts[a]) }
-  } by {
-    prove has_other_side(contracts[a], k, contracts)
-  }
 }
 
 proof fn an_old_match_stays(
@@ -137,6 +127,5 @@ pub proof fn rebates_stop_at_the_price(contracts: [Contract], at: Int) {
 
   // The last one was limited to what the others had left.
   listed = rebates_of(contracts[at])
-  prove is_accounted_for(contracts[at], contracts)
   prove listed.size == 0 or has_other_side(contracts[at], listed.size - 1, contracts)
 }

@@ -1,6 +1,6 @@
 # Taxi mileage contracts
 
-A library, with a small command, that rewrites prepaid maintenance contracts when taxis run more or less than agreed. It projects each car's distance from its odometer history, reprices the contracts that leave their band, offsets high and low mileage within pools, and gives the garage catch-up amounts and new monthly charges.
+A library, with a small command, that rewrites prepaid maintenance contracts when taxis run more or less than agreed. It projects each car's distance from its odometer history, reprices the contracts that leave their band, offsets high and low mileage within pools, and gives the garage catch-up amounts and new monthly charges. When a contract ends, it closes it with a final bill, and rebates its pool.
 
 ## The command
 Build it with `stet build`, which writes tmp/main.
@@ -17,11 +17,27 @@ Build it with `stet build`, which writes tmp/main.
 
 TX-101 is heading 46,000 km over, and TX-102's unused distance covers 27,000 of that. The other 19,000 km, three services and a tire change add 2,100 to its 7,200 contract. That makes 387.50 a month, and 87.50 to catch up on each of the 13 months already billed. A negative catch-up is a refund. The columns pooled, services and tires count from the contract as it was signed.
 
-`review` changes nothing. `settle` takes the same arguments and prints the same report, and it also records the rewrites in the file, so that they aren't billed again. `--json` prints the findings as JSON, with the old and new prices. The exit code is 1 if the fleet is refused, 2 for a wrong command line, a settlement dated after tomorrow or a file that can't be read or saved, and 3 if the report couldn't be printed.
+`review` changes nothing. `settle` takes the same arguments and prints the same report, and it also records the rewrites in the file, so that they aren't billed again. `--json` prints the findings as JSON, with the old and new prices. The exit code is 1 if the fleet or a closing is refused, 2 for a wrong command line, a settlement or closing dated after tomorrow or a file that can't be read or saved, and 3 if the report couldn't be printed.
 
 `settle` refuses a date that's more than one day after today's in UTC, by the computer's clock, and leaves the file alone. The extra day is for garages east of Greenwich. **A slip to another past date can't be told from a late settlement,** so it's settled as typed. `review` takes any date, so use it to check a settlement first, or to look ahead.
 
 If `settle` is interrupted, exits with 3 or says that its save failed, look in the file for `rewrites` of that date, and bill any that you haven't yet. Running it again won't print them.
+
+### Closing a contract
+    $ tmp/main settle tmp/fleet.json --on 2026-01-01 > /dev/null
+    $ tmp/main close tmp/fleet.json --car TX-102 --on 2026-03-15 --ended 2026-01-01 > /dev/null
+    $ tmp/main close tmp/fleet.json --car TX-101 --on 2026-03-15 --ended 2026-01-01
+    car     ended       months used  driven km  final price   billed  final bill
+    TX-101  2026-01-01           12      73000      3770.00  5812.50    -2042.50
+
+    matched with    km  rebate
+    TX-102        4000  120.00
+
+`close` closes the car's earliest open contract, and rewrites no other. For a car that's sold or written off, give `--ended` the day of its last reading. Otherwise the contract needs a reading from its term's end up to `--on`. It's priced for the months that it used, and the final bill is that price less all that's billed up to and including `--on`. A negative one is a refund. Reviews then show it as `closed`, or with `closed_on` in JSON, and nothing can be dated before the closing.
+
+TX-101's final price credits 4,000 km at 0.02, and TX-102's charged 13,500 at 0.05. So 4,000 are matched, and the garage pays the pool the difference, apart from either car's bills. The other 9,500 wait for later closings in that pool. [NOTES.md](NOTES.md) has the exact rules.
+
+`--preview` prints the same, takes any date, and changes nothing. Use it first, since no command reopens a contract. `--json`, the exit codes and future dates are as for `settle`. If `close` is interrupted, exits with 3 or says that its save failed, **look for the contract's `closing` in the file before you run it again,** which would close the car's next contract if that's ready too.
 
 ## The fleet's file
 Start from [examples/fleet.json](examples/fleet.json). Distances are whole kilometers. A field marked ? may be left out.
@@ -37,41 +53,53 @@ Start from [examples/fleet.json](examples/fleet.json). Distances are whole kilom
 | | `start_odometer_km` | The odometer when the term starts |
 | | `readings`? | A `date` and `km` each, in any order. For a replacement, `km` is the old odometer's last reading and `new_odometer_km` is the new one's first |
 | | `rewrites`? | Written by `settle`, with each catch-up and monthly charge |
+| | `closing`? | Written by `close`, with the final bill's `figures`, the `unmatched_km` that still wait, and the `rebates`. Each rebate is listed in both of its contracts, and is paid once, at the later closing |
 
 **A `car` or a `pool` can't be empty, or begin or end with white space,** as Unicode defines it. Nothing is trimmed, and the fleet is refused until the name is corrected, even if it was settled with that name before. Cars that have already offset each other need the same corrected `pool`, and can't leave it out. Unicode doesn't count a zero-width space or a byte-order mark as white space, so those still make a different name.
 
 **To renew a contract,** add another for the same car. Before the renewal's first reading, give the old contract a closing reading, dated from the day that it ends to the day that the renewal starts. The renewal's `start_odometer_km` has to follow from that, and any later readings go in the renewal. If the odometer is replaced between the two terms, record that in the old contract.
 
+A contract that ended early can be renewed from that day, once it's closed. It takes no later reading, so a replacement before the renewal goes in its last one, as `new_odometer_km`.
+
+**Leave a closed contract as it is.** The fleet is refused if an edit changes its figures, or takes one side of a match out of the list or the pool. Contracts that were matched leave the file together.
+
 ## The library
-In another Stet project, run `stet add DIR coop/mileage` with this folder as DIR, and then `import coop/mileage`. [mileage.stet](mileage.stet) lists the types, and [src/fleet.stet](src/fleet.stet) has the two calls, `Fleet.review(date)` and `Fleet.settle(date)`. They work on plain records with the fields above, take any date, and use no files or clock. They refuse a fleet with a `BadContract` or an `Inconsistency`. [examples/demo.stet](examples/demo.stet) is a whole program that uses them.
+In another Stet project, run `stet add DIR coop/mileage` with this folder as DIR, and then `import coop/mileage`. [mileage.stet](mileage.stet) lists the types, and [src/fleet.stet](src/fleet.stet) has the calls: `Fleet.review(date)`, `Fleet.settle(date)`, `Fleet.close(car, date, early_end)` and `Fleet.preview_close`, which takes the same as `close`. They work on plain records with the fields above, take any date, and use no files or clock. They refuse a fleet with a `BadContract` or an `Inconsistency`, and a closing with a `CannotClose`. [examples/demo.stet](examples/demo.stet) is a whole program that uses the library.
 
 ## What's proved
-The claims are on `Fleet.review` and `Fleet.settle` themselves, in the terms of [src/fleet_rules.stet](src/fleet_rules.stet). They hold for every fleet and date.
+The claims are on `Fleet.review`, `Fleet.settle` and `Fleet.close` themselves, in the terms of [src/fleet_rules.stet](src/fleet_rules.stet), [src/closing_rules.stet](src/closing_rules.stet) and [src/rebate_rules.stet](src/rebate_rules.stet). They hold for every fleet and date.
 
 Of every review that isn't refused:
 - **Distance.** Each projection is just what NOTES.md's rule gives for all of the contract's readings up to the review, in whatever order they come, and its own plan's `min_history_days`. A replacement erases nothing, and a projection is never below a distance that was read inside the term by then.
-- **Renewals.** A contract's projection stops at or before the point on the odometer that its renewal counts from, once the renewal is projected too.
+- **Renewals.** A contract's projection, or the distance that it was closed with, stops at or before the point on the odometer that its renewal counts from, once the renewal is projected or closed.
 - **The band.** A contract is rewritten exactly when its projection is outside its band, and then to that distance.
 - **Pools.** In each pool, the kilometers received equal the kilometers given, and a car with no pool does neither. No car receives more than its agreed distance rises by, or gives more than it falls by. Distance that was charged or credited before, or that only undoes such a charge or credit, isn't pooled. A pool offsets all of the rest that it can, and its cars share in proportion, give or take a kilometer each.
 - **Prices.** The new price follows, to the cent, from the signed figures, the contract's own plan, the new distance and the distance pooled, so earlier charges never add to it. Each service or tire change is counted exactly when the term reaches it. With the same pooling, less distance never costs more.
 - **Bills.** The new monthly charge is the price divided by the months, rounded down, and is for just the bills that fall due after the review. Past bills, the catch-up and the charges to come add up to the new price, to the cent, and a refund is never more than was billed.
 
-Of refusals and settling:
-- A fleet is refused if it has a car or a pool that's empty or has white space at either end, an unknown plan, readings or rewrites that contradict each other or the term, overlapping contracts, a renewal with readings that doesn't follow from a closing reading, a rewrite from after the review, a pool that doesn't balance, or a settled price that its plan no longer gives. Any other is accepted, if its projections are within their limit, and its new prices and catch-ups would be however much is pooled.
+Of every closed contract, in a fleet that a review accepts or that `Fleet.close` leaves:
+- **Final bills.** Its months used, distance driven and final price are just what NOTES.md's rules give. Its bills add up to that price, to the cent. It has no rewrite from after its closing, and no review projects or rewrites it.
+- **Matches.** Each kilometer that it was charged or credited for is either waiting or in just one match. The other side of that is a closed contract of the same pool, with the opposite kind of kilometers, and the excess rate is the higher one.
+- **Rebates.** Each is the difference in rates, to the nearest cent, up to what the charged contract's earlier rebates left of its final price. A contract's refund, and the rebates on its charge, never come to more than it was billed.
+
+Of refusals, settling and closing:
+- A fleet is refused if it has a car or a pool that's empty or has white space at either end, an unknown plan, readings or rewrites that contradict each other or the term, overlapping contracts, a renewal with readings that doesn't follow from a closing reading, a rewrite or a closing from after the review, a pool that doesn't balance, a settled price that its plan no longer gives, or a closing whose dates, figures or matches break the rules above. Any other is accepted, if its projections are within their limit, and its new prices and catch-ups would be however much is pooled.
 - `Fleet.settle` records exactly the rewrites that it reports, and changes nothing else. If it's refused, it changes nothing. Settling again on the same date is accepted, and bills nothing.
-- The `review` command only reads files. The `settle` command prints its report only once its update of the file has succeeded.
-- The command never has the library settle on a date that's more than one day after the date in UTC that it read from the clock.
+- `Fleet.close` succeeds exactly when a review on its date would, the car has an open contract, and the earliest of those has the dates and readings that it needs and is within the limits. It records the closing that it reports, and matches all the kilometers that it can, in the list's order. Other contracts only gain those matches. If it's refused, it changes nothing.
+- The `review` command and `close --preview` only read files. `settle` and `close` print their reports only once their update of the file has succeeded.
+- The command never has the library settle, or close a fleet that it saves, on a date that's more than one day after the date in UTC that it read from the clock.
 
 ### Where the proofs stop
-- They take the fleet's records as true. The review can't tell if someone deletes a contract's last rewrites and its pool still balances, or restores an older copy of the file, so those are billed again. Nor can it tell of a wrong or deleted reading, or a wrong `start_odometer_km`, that contradicts nothing else in the file. A renewal is only checked while the old contract is there, under the same `car`. They also suppose that the garage billed what the records say, and that the computer's clock is right.
+- They take the fleet's records as true. The review can't tell if someone deletes a contract's last rewrites and its pool still balances, or restores an older copy of the file, so those are billed again. The same goes for a deleted closing that has no match and no early renewal, and a match that's undone by hand on both sides can be made again. Nor can it tell of a wrong or deleted reading, or a wrong `start_odometer_km`, that contradicts nothing else in the file. A renewal is only checked while the old contract is there, under the same `car`. They also suppose that the garage billed what the records say, and that the computer's clock is right.
 - They're about calls that return. Overflow and indexes are checked at run time, where a failure stops the command before it saves.
 - They rely on the standard library's dates, decimals, sorting and trimming, which come with their own claims.
 
 ### What's only tested
-- Reading the file, with its limits and unknown fields, and that the command passes its fleet and date to the library and saves the result.
-- That `settle` takes every date up to tomorrow, and leaves the file alone when it refuses a later one.
+- Reading the file, with its limits and unknown fields, and that the command passes its fleet and options to the library and saves the result.
+- That `settle` and `close` take every date up to tomorrow, and leave the file alone when they refuse a later one.
+- That a preview gives what the closing would, and that a closing lists its rebates in the list's order.
 - The reports, the exit codes, and which contract and reason a refusal names.
 - That the standard library's white space is the characters that Unicode lists.
 - That the file survives crashes and simultaneous runs, and that a failed save is warned of.
 - Which car gets a pool's odd kilometer.
-- Whole terms on two plans, against a separate month-by-month bookkeeper. That checks the rules that the claims state, as well as the code.
+- Whole terms on two plans, with early sales, final bills and rebates, against a separate month-by-month bookkeeper. That checks the rules that the claims state, as well as the code.

@@ -1,7 +1,7 @@
 # Notes
 
 ## Open questions about the spec
-1. Should a closed contract be tied to the pool that it closed in? For now, one with no match may be moved, and a pool may be renamed. Kilometers that are still waiting go along, and are only matched by later closings.
+1. Should holding a car also keep the rest of its pool waiting? For now they're settled without it, so they can't offset against it, then or in a later settlement. In the example, holding TX-102 takes TX-101's catch-up from 1137.50 to 1868.75. To keep an offset, hold both cars.
 
 ## Rules that must always hold
 1. A contract is rewritten only when its projection leaves the agreed band.
@@ -14,6 +14,9 @@
 8. No distance is offset, and nothing is billed, in a fleet with a blank or padded car or pool.
 9. A closed contract's bills add up to its final price, to the cent, and it's never billed again.
 10. Each kilometer that a final price charges or credits is matched at most once, and only within its own pool.
+11. Nothing is billed or recorded for a held car.
+12. Once a car that was held is rewritten, its bills add up to its new price, to the cent.
+13. With no car held, every answer is what it would be if there were no holds.
 
 ## Other rules
 - The projection carries the average daily distance, from the start to the last reading on or before the review, to the end of the term. It's rounded down.
@@ -26,7 +29,7 @@
 - The charge or credit for distance is rounded to the nearest cent, halves away from zero. The monthly charge is rounded down, and the catch-up takes the odd cents.
 - A service or tire change that's due on the term's last kilometer or month counts.
 - Pooling only cancels the charge or credit per kilometer. Services and tire changes are counted on each car's own projection.
-- Only cars that leave their bands in the same review offset each other. A car inside its band neither gives nor receives, and distance that was already charged or credited is never pooled.
+- Only cars that are rewritten in the same review offset each other. A car that's held or inside its band neither gives nor receives, and distance that was already charged or credited is never pooled.
 - A pool trades kilometer for kilometer, whatever its cars' plans. The side with more distance shares in proportion, and odd kilometers go to later cars.
 - An offset is undone only if both cars come back in the same review. Otherwise a car that drives what it gave away has that as excess, and one that doesn't need what it received has that as unused, each at its own rate.
 - Distance that only undoes a car's earlier charge or credit is reversed at the same rate, and isn't pooled.
@@ -40,6 +43,13 @@
 - `settle` and `close` check their date before they read the file, so a date after tomorrow exits with 2 whatever the fleet holds, even if nothing is due.
 - So that arithmetic can't overflow, a distance is at most 9,999,999 km, a price 1,000,000,000, a price per kilometer or a percentage 1,000,000, and a term 1,200 months.
 
+### Holding
+- None of a held car's contracts is rewritten, whatever its projection. Each open one is `held`, even if it's in band or too early, and a closed one is still `closed`.
+- A hold lasts for one run, and isn't saved. Naming a car twice is the same as once. `close` takes no holds.
+- A held name has to be exactly the `car` of some contract, open or closed. That's checked before the fleet's records, and the first name that isn't is the one reported.
+- A held car's records are checked like any other's, and so is the limit on its projection. No new price is worked out for it, so the limit on that doesn't apply.
+- The report's last line counts held contracts in its "of" figure, and not as rewritten.
+
 ### Closing
 - `close` takes the car's open contract that starts first, wherever it is in the list. It's refused whenever a review on its date would be.
 - An early end is after the term's start, before its end, no later than the closing, and on the day of the contract's last reading. Otherwise the closing needs a reading from the term's end up to its own date.
@@ -52,4 +62,5 @@
 - A match earns the charged contract's excess rate less the credited one's unused rate, and isn't made unless that's above zero. Each pair's rebate is rounded to the nearest cent, halves up.
 - A charged contract's rebates stop at its final price. Its kilometers still match after that, and are listed with a rebate of 0.00.
 - A closed contract is never projected or rewritten, and its earlier offsets still count in its pool's balance.
+- A closed contract with no match may change pools, so long as both pools still balance. Its waiting kilometers go along, and are only matched by later closings. A pool may be renamed.
 - A fleet is refused if an edit changes a closing's figures or rebates, adds a reading after an early end, or takes one side of a match out of the list or the pool. So matched contracts leave the file together. Other edits are accepted, such as reordering the list.

@@ -165,6 +165,33 @@ test "contracts can be reordered, leave with their matches, or have their pool r
   expect taxis.review(day("2027-01-01")).size == taxis.contracts.size
 }
 
+test "a closed contract with no match can change pools, and its waiting kilometers go along" {
+  var taxis = fleet_of([
+    finished("E", 60_000, "airport"),
+    finished("G", 130_000, "airport"),
+    finished("A", 130_000),
+    finished("D", 112_000),
+  ])
+  _ = close_at_the_end(edit taxis, ["E", "A"])
+  taxis.contracts[0].pool = "city"
+
+  // The old pool has lost them, and A was closed before they came.
+  expect close_at_the_end(edit taxis, ["G", "D"])
+    == ["9600.00 2400.00", "8050.00 850.00, 360.00 for 12000 with E"]
+  expect taxis.contracts.map(contract => contract.closing?.unmatched_km)
+    == [28_000, 30_000, 30_000, 0]
+}
+
+test "a closed contract can only change pools if both still balance" {
+  var taxis = settled_example()
+  _ = close_early(edit taxis, ["TX-102"])
+  taxis.contracts[1].pool = "airport"
+  expect taxis.review(day("2026-03-15")) fails :unbalanced_pool("city", 27_000)
+
+  taxis.contracts[0].pool = "airport"
+  expect close_early(edit taxis, ["TX-101"]) == ["3770.00 -2042.50, 120.00 for 4000 with TX-102"]
+}
+
 test "a rebate can't be changed, on one side or on both" {
   var taxis = six_closed()
   sides: List<Int> = each([0], [1], [0, 1])

@@ -24,6 +24,7 @@ pub type Inconsistency =
   | unbalanced_pool(pool: Text, km: Int)
   | unbalanced_closing(car: Text)
   | broken_match(car: Text, other_car: Text)
+  | unknown_held_car(name: Text)
 
 pub Inconsistency is Shown {
   fn text(self) -> Text {
@@ -51,6 +52,7 @@ pub Inconsistency is Shown {
       :unbalanced_closing(car) =>
         "car {car}: its matched and unmatched kilometers don't add up to its closing's"
       :broken_match(car, other_car) => "car {car}: its rebate with {other_car} has been changed, or one of them has left the list or the pool"
+      :unknown_held_car(name) => "can't hold \"{name}\", which isn't a car in the fleet"
     }
   }
 }
@@ -181,6 +183,24 @@ pub spec fn pools_balance(contracts: [Contract]) -> Bool {
 // What a pool's cars have received, less what they've given.
 pub spec fn pool_balance(contracts: [Contract], pool: Text) -> Int {
   contracts.sum(contract => if contract.pool == pool { contract.pooled_km() } else { 0 })
+}
+
+// Each of these names is the car of some contract, open or closed.
+pub spec fn has_cars(contracts: [Contract], names: [Text]) -> Bool {
+  every name in names {
+    any contract in contracts { contract.car == name }
+  }
+}
+
+// If a mistyped name were ignored, the car that was meant would be billed.
+pub fn check_held(contracts: [Contract], held: [Text]) {
+  claim succeeds == has_cars(contracts, held)
+
+  var unknown = Set.of(held)
+  for contract in contracts { unknown.swap_remove(contract.car) }
+  for name in held {
+    if unknown.has(name) { fail Inconsistency.unknown_held_car(name) }
+  }
 }
 
 fn check_names(contracts: [Contract]) {

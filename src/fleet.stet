@@ -25,9 +25,10 @@ pub data Finding {
   projected_km: Km?,      // This is none if the history is too short, or the contract is closed.
   repricing: Repricing?,  // This is none if the contract stays as it is.
   closed_on: Date? = none,
+  held: Bool = false,  // The contract is open, and its car was held back from this review.
 }
 
-pub Finding is Json
+pub Finding is Json { omits_defaults = true }
 
 // A closing, and the contract that it's for.
 pub data Statement { car: Text, term: Term, closing: Closing }
@@ -67,17 +68,21 @@ pub CannotClose is Shown {
 }
 
 // Works out what settling on this date would do. Returns a finding for each contract, in order.
-pub fn Fleet.review(self, date: Date) -> List<Finding> fails Inconsistency | BadContract {
+// The cars in `held` are checked and projected, but aren't rewritten, and so offset no others.
+pub fn Fleet.review(self, date: Date, held: [Text] = []) -> List<Finding>
+    fails Inconsistency | BadContract {
   // A fleet is refused if it has a mistake, and otherwise only for a number that's above its limit.
-  claim if succeeds { @is_sound(date) }
-  claim if @is_sound(date) and every contract in @contracts { @fits_limits(contract, date) } {
+  claim if succeeds { @is_sound(date) and audit.has_cars(@contracts, held) }
+  claim if @is_sound(date)
+      and audit.has_cars(@contracts, held)
+      and every contract in @contracts { @fits_limits(contract, date, held) } {
     succeeds
   }
 
   // Nothing is offset or billed while a name could be taken for another, or for none.
   claim if succeeds { audit.names_are_clean(@contracts) }
 
-  claim if @is_settled(date) {
+  claim if @is_settled(date, held) {
     succeeds and every finding in result { finding.repricing is none }
   }
 
@@ -110,6 +115,19 @@ pub fn Fleet.review(self, date: Date) -> List<Finding> fails Inconsistency | Bad
 
   claim if succeeds {
     every contract in @contracts { is_paid_up(contract) }
+  }
+
+  claim if succeeds {
+    every i in 0..result.size {
+      result[i].held == (held.has(@contracts[i].car) and @contracts[i].closing is none)
+    }
+  }
+
+  // Nothing is billed for a held car.
+  claim if succeeds {
+    every finding in result {
+      if held.has(finding.car) { finding.repricing is none }
+    }
   }
 
   claim if succeeds { counts_no_km_twice(@contracts, result) }
@@ -157,9 +175,13 @@ pub fn Fleet.review(self, date: Date) -> List<Finding> fails Inconsistency | Bad
     }
   }
 
+  audit.check_held(@contracts, held)
   audit.check_records(@contracts, date)
+  held_cars = Set.of(held)
+  holds = @contracts.map(contract => held_cars.has(contract.car) and contract.closing is none)
   projections = @contracts.map(contract => @project(contract, date))
-  positions = List.filled_by(@contracts.size, at => position(@contracts[at], projections[at]))
+  positions =
+    List.filled_by(@contracts.size, at => position(@contracts[at], projections[at], holds[at]))
   offsets = pooling.offsets(positions)
 
   var findings = List<Finding>()
@@ -175,7 +197,7 @@ pub fn Fleet.review(self, date: Date) -> List<Finding> fails Inconsistency | Bad
           - pooling.total_km(offsets[..at], pool, false)
     }
 
-    finding = @finding(contract, date, projections[at], offsets[at].km)
+    finding = @finding(contract, date, projections[at], holds[at], offsets[at].km)
     prove pooling.is_part_of(offsets[at], positions[at])
     prove every pool: Text {
       km_received(contract, finding, pool)
@@ -195,15 +217,17 @@ pub fn Fleet.review(self, date: Date) -> List<Finding> fails Inconsistency | Bad
   findings
 }
 
-// Reviews the fleet and records the rewrites, so that later reviews start from them.
-pub fn Fleet.settle(edit self, date: Date) -> List<Finding> fails Inconsistency | BadContract {
+// Reviews the fleet and records the rewrites, so that later reviews start from them. A hold
+// isn't recorded.
+pub fn Fleet.settle(edit self, date: Date, held: [Text] = []) -> List<Finding>
+    fails Inconsistency | BadContract {
   spec before = old @contracts
 
   claim if fails { identical(self, old self) }
   claim identical(@plans, old @plans)
-  claim if (old self).review(date) succeeds { succeeds }
+  claim succeeds == ((old self).review(date, held) succeeds)
   claim if succeeds {
-    result == (old self).review(date) and @contracts.size == before.size
+    result == (old self).review(date, held) and @contracts.size == before.size
   }
 
   // Each contract gains the rewrite that was reported for it, and nothing else in it changes.
@@ -211,13 +235,18 @@ pub fn Fleet.settle(edit self, date: Date) -> List<Finding> fails Inconsistency 
     every i in 0..before.size { is_recorded(before[i], result[i], @contracts[i]) }
   }
 
+  // Nothing is recorded for a held car.
+  claim every i in 0..before.size {
+    if held.has(before[i].car) { @contracts[i] == before[i] }
+  }
+
   // No pool gains or loses a kilometer.
   claim every pool: Text { pool_balance(@contracts, pool) == pool_balance(before, pool) }
 
-  // So the next review accepts what's saved, and finds nothing more to bill.
-  claim if succeeds { @is_settled(date) }
+  // So the next review with the same holds accepts what's saved, and finds nothing more to bill.
+  claim if succeeds { @is_settled(date, held) }
 
-  findings = @review(date)
+  findings = @review(date, held)
   for at, finding in findings {
     invariant @contracts.size == before.size
     invariant every i in 0..at { is_recorded(before[i], findings[i], @contracts[i]) }
@@ -230,7 +259,7 @@ pub fn Fleet.settle(edit self, date: Date) -> List<Finding> fails Inconsistency 
     if finding.repricing is some(repricing) { @contracts[at].rewrites.push(repricing.rewrite) }
   }
 
-  proof nothing_is_left_to_bill(old self, findings, self, date)
+  proof nothing_is_left_to_bill(old self, findings, self, date, held)
   findings
 }
 
@@ -365,13 +394,13 @@ fn Fleet.project(self, contract: Contract, date: Date) -> Km? {
 }
 
 // The distance to rewrite the contract to, if it's to be rewritten.
-fn new_distance(contract: Contract, projected_km: Km?) -> Km? {
+fn new_distance(contract: Contract, projected_km: Km?, is_held: Bool) -> Km? {
   km = try projected_km
-  if contract.band.allows(contract.agreed_km(), km) { none } else { km }
+  if is_held or contract.band.allows(contract.agreed_km(), km) { none } else { km }
 }
 
-fn position(contract: Contract, projected_km: Km?) -> Position {
-  km = if new_distance(contract, projected_km) is some(new_km) {
+fn position(contract: Contract, projected_km: Km?, is_held: Bool) -> Position {
+  km = if new_distance(contract, projected_km, is_held) is some(new_km) {
     contract.unsettled_km(new_km)
   } else {
     0
@@ -385,10 +414,12 @@ fn Fleet.finding(
   contract: Contract,
   date: Date,
   projected_km: Km?,
+  is_held: Bool,
   offset_km: SignedKm,
 ) -> Finding {
   claim if @can_review(contract) and @plans.get(contract.plan) is some(plan) and fails {
     projected_km is some(km)
+      and not is_held
       and not is_in_band(contract.band, contract.agreed_km(), km)
       and not contract.fits_money_limit(plan, date, km, contract.pooled_km() + offset_km)
   }
@@ -397,6 +428,7 @@ fn Fleet.finding(
     result.car == contract.car
       and result.agreed_km == contract.agreed_km()
       and result.closed_on == contract.closing?.date
+      and result.held == is_held
   }
 
   claim if succeeds {
@@ -415,7 +447,7 @@ fn Fleet.finding(
   }
 
   var repricing: Repricing? = none
-  if new_distance(contract, projected_km) is some(km) {
+  if new_distance(contract, projected_km, is_held) is some(km) {
     plan = @plan_for(contract)
     repricing = contract.reprice(plan, date, km, offset_km) catch _ {
       fail bad(contract, :price_too_large)
@@ -428,6 +460,7 @@ fn Fleet.finding(
     projected_km,
     repricing,
     closed_on: contract.closing?.date,
+    held: is_held,
   }
 }
 

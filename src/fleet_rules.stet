@@ -6,14 +6,17 @@ pub spec fn Fleet.is_sound(self, date: Date) -> Bool {
   audit.are_consistent(@contracts, date) and every contract in @contracts { @can_review(contract) }
 }
 
-// The fleet is sound, and none of its projections is outside its band.
-pub spec fn Fleet.is_settled(self, date: Date) -> Bool {
-  @is_sound(date) and every contract in @contracts { @is_up_to_date(contract, date) }
+// The fleet is sound, it has the held cars, and no other car's projection is outside its band.
+pub spec fn Fleet.is_settled(self, date: Date, held: [Text]) -> Bool {
+  @is_sound(date)
+    and audit.has_cars(@contracts, held)
+    and every contract in @contracts { @is_up_to_date(contract, date, held) }
 }
 
-spec fn Fleet.is_up_to_date(self, contract: Contract, date: Date) -> Bool {
+spec fn Fleet.is_up_to_date(self, contract: Contract, date: Date, held: [Text]) -> Bool {
   km = @expected_km(contract, date) else return true
-  0 <= km <= 9_999_999 and is_in_band(contract.band, contract.agreed_km(), km)
+  0 <= km <= 9_999_999
+    and (held.has(contract.car) or is_in_band(contract.band, contract.agreed_km(), km))
 }
 
 // The contract has sound readings, and a plan that still gives the price that was settled, and
@@ -28,12 +31,13 @@ pub spec fn Fleet.can_review(self, contract: Contract) -> Bool {
 }
 
 // The projection is within its limit, and so is any rewrite, however much of it the pool offsets.
-pub spec fn Fleet.fits_limits(self, contract: Contract, date: Date) -> Bool {
+pub spec fn Fleet.fits_limits(self, contract: Contract, date: Date, held: [Text]) -> Bool {
   plan = @plans.get(contract.plan) else return false
   km = @expected_km(contract, date) else return true
   if not (0 <= km <= 9_999_999) { return false }
   offered = contract.newly_priced_km(km, contract.pooled_km())
-  is_in_band(contract.band, contract.agreed_km(), km)
+  held.has(contract.car)
+    or is_in_band(contract.band, contract.agreed_km(), km)
     or every drawn in min(offered, 0)..=max(offered, 0) {
       contract.fits_money_limit(plan, date, km, contract.pooled_km() + drawn)
     }
@@ -84,9 +88,12 @@ spec fn km_before_renewal(contract: Contract, renewal: Contract) -> Int {
     + so_far.sum(reading => reading.km_taken_off())
 }
 
-// A contract is rewritten just when its projection is outside its band, and then to that distance.
+// A contract is rewritten just when it isn't held and its projection is outside its band, and then
+// to that distance.
 pub spec fn follows_band(contract: Contract, finding: Finding) -> Bool {
-  if finding.projected_km is some(km) and not is_in_band(contract.band, contract.agreed_km(), km) {
+  if not finding.held
+      and finding.projected_km is some(km)
+      and not is_in_band(contract.band, contract.agreed_km(), km) {
     finding.repricing is some(repricing) and repricing.rewrite.distance_km == km
   } else {
     finding.repricing is none

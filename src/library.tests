@@ -34,6 +34,13 @@ test "another program can build a fleet and settle it" {
   expect taxis.contracts[0].current_charge() == 443.75
 }
 
+test "another program can hold a car back" {
+  var taxis = one_busy_car()
+  expect taxis.review(new_year, held: ["TX-101"])[0].held
+  expect taxis.settle(new_year, held: ["TX-101"])[0].held and taxis == one_busy_car()
+  expect taxis.settle(new_year, held: ["TX-110"]) fails Inconsistency.unknown_held_car("TX-110")
+}
+
 test "another program can tell why a fleet is refused" {
   var rolled_back = one_busy_car(), doubled = one_busy_car()
   rolled_back.contracts[0].start_odometer_km = 80_000

@@ -55,7 +55,7 @@ FutureDate is Shown {
 }
 
 // No command settles on a date that's later than tomorrow.
-claim before Fleet.settle(_, date) {
+claim before Fleet.settle(_, date, _) {
   last Clock.now returned now and date.day_number() <= time.date(now).day_number() + 1
 }
 

@@ -1,20 +1,34 @@
-// Why a fleet that has just been settled is sound, and has every projection inside its band, why a
+// Why a fleet that has just been settled is sound, and has nothing left to rewrite, why a
 // contract's distance stops where its renewal starts, and why a closing leaves the fleet sound.
 part of fleet
 
-spec fn Fleet.is_right(self, contract: Contract, finding: Finding, date: Date) -> Bool {
+spec fn Fleet.is_right(
+  self,
+  contract: Contract,
+  finding: Finding,
+  date: Date,
+  held: [Text],
+) -> Bool {
   finding.projected_km == @expected_km(contract, date)
+    and (held.has(contract.car) or not finding.held)
     and follows_band(contract, finding)
     and is_billed_once(contract, finding)
     and @follows_plan(contract, finding)
     and takes_effect_after(date, contract, finding)
 }
 
-proof fn nothing_is_left_to_bill(before: Fleet, findings: [Finding], after: Fleet, date: Date) {
+proof fn nothing_is_left_to_bill(
+  before: Fleet,
+  findings: [Finding],
+  after: Fleet,
+  date: Date,
+  held: [Text],
+) {
+  require audit.has_cars(before.contracts, held)
   require before.is_sound(date), identical(before.plans, after.plans)
   require findings.size == before.contracts.size, after.contracts.size == before.contracts.size
   require every i in 0..findings.size {
-    before.is_right(before.contracts[i], findings[i], date)
+    before.is_right(before.contracts[i], findings[i], date, held)
       and is_recorded(before.contracts[i], findings[i], after.contracts[i])
   }
 
@@ -22,11 +36,11 @@ proof fn nothing_is_left_to_bill(before: Fleet, findings: [Finding], after: Flee
     pool_balance(after.contracts, pool) == pool_balance(before.contracts, pool)
   }
 
-  claim after.is_settled(date)
+  claim after.is_settled(date, held)
 
   prove every i in 0..findings.size {
     after.can_review(after.contracts[i])
-      and after.is_up_to_date(after.contracts[i], date)
+      and after.is_up_to_date(after.contracts[i], date, held)
       and audit.rewrites_fit(after.contracts[i], date)
       and (after.contracts[i].pool is not none or after.contracts[i].pooled_km() == 0)
   }

@@ -14,8 +14,9 @@ type Command =
   | close(fleet: cli.File, CloseOptions)  // close a car's earliest open contract with a final bill
 
 data Options {
-  date: Date,     // the day of the review, such as 2026-01-01
-  as_json: Bool,  // print JSON in place of a table
+  date: Date,        // the day of the review, such as 2026-01-01
+  held: List<Text>,  // leave this car for a later settlement
+  as_json: Bool,     // print JSON in place of a table
 }
 
 data CloseOptions {
@@ -27,7 +28,10 @@ data CloseOptions {
 }
 
 Command is cli.Cli
-Options is cli.Cli { date as "--on DATE", as_json as "--json" }
+
+Options is cli.Cli {
+  date as "--on DATE", held as "--hold CAR", as_json as "--json"
+}
 
 CloseOptions is cli.Cli {
   car as "--car CAR",
@@ -79,14 +83,14 @@ fn file_contents(taxis: Fleet) -> List<u8> {
   text.into_bytes()
 }
 
-fn review(path: Path, date: Date) -> List<Finding> {
+fn review(path: Path, date: Date, held: [Text]) -> List<Finding> {
   claim never uses files except [files.read]
 
-  json.decode_strict<Fleet>(io.read(path)).review(date)
+  json.decode_strict<Fleet>(io.read(path)).review(date, held)
 }
 
 // The rewrites are saved before they're printed, so that no catch-up can be printed twice.
-fn settle(path: Path, date: Date) -> List<Finding> {
+fn settle(path: Path, date: Date, held: [Text]) -> List<Finding> {
   claim if succeeds { io.update returned _ }
   claim never uses files except [io.update]
 
@@ -96,7 +100,7 @@ fn settle(path: Path, date: Date) -> List<Finding> {
   io.update(path, contents => {
     saved = contents else fail io.error(path, :missing)
     var taxis = json.decode_strict<Fleet>(saved)
-    findings = taxis.settle(date)
+    findings = taxis.settle(date, held)
     if findings.all(finding => finding.repricing is none) { return copy saved }
     file_contents(taxis)
   }) catch io.Error(cause) {
@@ -150,8 +154,8 @@ fn run(command: Command) -> Text {
   }
 
   match command {
-    :review(file, options) => render(review(file.path(), options.date), options)
-    :settle(file, options) => render(settle(file.path(), options.date), options)
+    :review(file, options) => render(review(file.path(), options.date, options.held), options)
+    :settle(file, options) => render(settle(file.path(), options.date, options.held), options)
     :close(file, options) if options.is_preview =>
       render_closing(preview_close(file.path(), options), options)
     :close(file, options) => render_closing(close(file.path(), options), options)

@@ -21,6 +21,11 @@ pub fn as_table(findings: [Finding]) -> Text {
 fn row(finding: Finding) -> List<Text> {
   agreed = "{finding.agreed_km}"
   if finding.closed_on is not none { return [finding.car, "closed", agreed] }
+  if finding.held {
+    projected_km = finding.projected_km else return [finding.car, "held", agreed]
+    return [finding.car, "held", agreed, "{projected_km}"]
+  }
+
   projected_km = finding.projected_km else return [finding.car, "too early", agreed]
   repricing = finding.repricing else return [finding.car, "in band", agreed, "{projected_km}"]
   [

@@ -6,7 +6,11 @@ test "each figure is in its own column, and the total has every catch-up" (unnam
     ..finding,
     car: "TX",
     projected_km: 7,
-    repricing: if finding.closed_on is none { finding.repricing } else { none },
+    repricing: if finding.closed_on is none and not finding.held {
+      finding.repricing
+    } else {
+      none
+    },
   })
 
   text = as_table(findings)
@@ -17,7 +21,7 @@ test "each figure is in its own column, and the total has every catch-up" (unnam
     repricing = finding.repricing else {
       expect cells.join(" ")
         == if finding.closed_on is none {
-          "TX in band {finding.agreed_km} 7"
+          "TX {if finding.held { "held" } else { "in band" }} {finding.agreed_km} 7"
         } else {
           "TX closed {finding.agreed_km}"
         }

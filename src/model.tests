@@ -169,7 +169,15 @@ type Delay = Int where 0 <= it <= 3
 // A car is sold after this many months, and is billed and reviewed until its closing is entered.
 data Sale { months: SaleMonth, months_late: Delay }
 
-fn run_fleet(cars: [Car], skips_review: [Bool; 24], sales: [Sale?; 6] = [none; 6]) {
+// For each month, which of the cars are held back from its settlement.
+type Holds = [[Bool; 6]; 24]
+
+fn run_fleet(
+  cars: [Car],
+  skips_review: [Bool; 24],
+  sales: [Sale?; 6] = [none; 6],
+  holds: Holds = [[false; 6]; 24],
+) {
   var fleet = Fleet {
     plans: Map.of_pairs([("sedan", sedan()), ("van", van())]),
     contracts: List.filled_by(cars.size, at => {
@@ -211,11 +219,17 @@ fn run_fleet(cars: [Car], skips_review: [Bool; 24], sales: [Sale?; 6] = [none; 6
 
     if skips_review[month] { continue }
 
+    var held = List<Text>()
+    for at in 0..cars.size {
+      if holds[month][at] { held.push("car {at}") }
+    }
+
     var trades = List<Trade>()
-    for at, finding in fleet.settle(date) {
+    for at, finding in fleet.settle(date, held) {
       edit account = accounts[at]
       days = account.days_read
       expect (finding.closed_on is not none) == account.is_closed
+      expect finding.held == (holds[month][at] and not account.is_closed)
       if account.is_closed or days < account.kind.min_days {
         expect finding.projected_km is none and finding.repricing is none
         continue
@@ -224,7 +238,7 @@ fn run_fleet(cars: [Car], skips_review: [Bool; 24], sales: [Sale?; 6] = [none; 6
       km = account.driven_km * 730 / days
       is_in_band = account.agreed_km * 9 <= km * 10 <= account.agreed_km * 11
       expect finding.projected_km == km
-      expect (finding.repricing is none) == is_in_band
+      expect (finding.repricing is none) == (is_in_band or holds[month][at])
 
       repricing = finding.repricing else continue
       new_km = account.new_km(km)
@@ -260,6 +274,14 @@ test "each car's bills come to its final price, and its pool is rebated, wheneve
   sales: [Sale?; 6],
 ) {
   run_fleet(cars, skips_review, sales)
+}
+
+test "a held car isn't billed, and its bills still add up in the end" (
+  cars: [Car; 6],
+  sales: [Sale?; 6],
+  holds: Holds,
+) {
+  run_fleet(cars, [false; 24], sales, holds)
 }
 
 fn city_car(kind: Kind, paces: [KmPerMonth; 6]) -> Car {
@@ -298,6 +320,21 @@ test "that holds when they're sold at different times" {
       none,
       none,
     ],
+  )
+}
+
+test "that holds when they take turns to be held" {
+  months_each = each(1, 3, 8)
+  var holds = [[false; 6]; 24]
+  for month in 0..24 { holds[month][month / months_each % 3] = true }
+  run_fleet(
+    [
+      city_car(:sedan, [9000, 0, 0, 0, 9000, 9000]),
+      city_car(:van, [500, 9000, 9000, 9000, 0, 0]),
+      city_car(:sedan, [2001, 7003, 101, 8999, 303, 9000]),
+    ],
+    [false; 24],
+    holds: holds,
   )
 }
 

@@ -1,6 +1,6 @@
 #!/bin/sh
-# Settles a fleet of 20,000 cars in 5,000 pools, with monthly readings, settles it again, and closes
-# two of them. Then it closes a contract that has thousands of matches.
+# Settles a fleet of 20,000 cars in 5,000 pools, with monthly readings, with and without holds, and
+# closes two of them. Then it closes a contract that has thousands of matches.
 set -eu
 
 awk -v cars=20000 'BEGIN {
@@ -19,6 +19,14 @@ awk -v cars=20000 'BEGIN {
   }
   print "]}"
 }' > fleet.json
+
+# With every idle car held, each busy one owes 1,868.75. The idle ones are later refunded 780.00.
+cp fleet.json held.json
+"$PROGRAM" settle held.json --on 2026-01-01 $(seq -f '--hold=TX-%g' 1 2 19999) > with_holds
+grep -qxF 'Rewritten: 10000 of 20000. Total catch-up: 18687500.00' with_holds
+[ "$(grep -c ' held ' with_holds)" = 10000 ]
+"$PROGRAM" settle held.json --on 2026-01-01 > released
+grep -qxF 'Rewritten: 10000 of 20000. Total catch-up: -7800000.00' released
 
 # Each pair of cars owes 1,137.50 and is refunded 487.50.
 "$PROGRAM" settle fleet.json --on 2026-01-01 > first

@@ -197,7 +197,14 @@ pub fn check_held(contracts: [Contract], held: [Text]) {
   claim succeeds == has_cars(contracts, held)
 
   var unknown = Set.of(held)
-  for contract in contracts { unknown.swap_remove(contract.car) }
+  for at, contract in contracts {
+    invariant every name in held {
+      unknown.has(name) != any i in 0..at { contracts[i].car == name }
+    }
+
+    unknown.swap_remove(contract.car)
+  }
+
   for name in held {
     if unknown.has(name) { fail Inconsistency.unknown_held_car(name) }
   }

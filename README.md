@@ -17,11 +17,25 @@ Build it with `stet build`, which writes tmp/main.
 
 TX-101 is heading 46,000 km over, and TX-102's unused distance covers 27,000 of that. The other 19,000 km, three services and a tire change add 2,100 to its 7,200 contract. That makes 387.50 a month, and 87.50 to catch up on each of the 13 months already billed. A negative catch-up is a refund. The columns pooled, services and tires count from the contract as it was signed.
 
-`review` changes nothing. `settle` takes the same arguments and prints the same report, and it also records the rewrites in the file, so that they aren't billed again. `--json` prints the findings as JSON, with the old and new prices. The exit code is 1 if the fleet or a closing is refused, 2 for a wrong command line, a settlement or closing dated after tomorrow or a file that can't be read or saved, and 3 if the report couldn't be printed.
+`review` changes nothing. `settle` takes the same arguments and prints the same report, and it also records the rewrites in the file, so that they aren't billed again. `--json` prints the findings as JSON, with the old and new prices. The exit code is 1 if the fleet, a hold or a closing is refused, 2 for a wrong command line, a settlement or closing dated after tomorrow or a file that can't be read or saved, and 3 if the report couldn't be printed.
 
 `settle` refuses a date that's more than one day after today's in UTC, by the computer's clock, and leaves the file alone. The extra day is for garages east of Greenwich. **A slip to another past date can't be told from a late settlement,** so it's settled as typed. `review` takes any date, so use it to check a settlement first, or to look ahead.
 
 If `settle` is interrupted, exits with 3 or says that its save failed, look in the file for `rewrites` of that date, and bill any that you haven't yet. Running it again won't print them.
+
+### Holding a car back
+    $ tmp/main review tmp/fleet.json --on 2026-01-01 --hold TX-102
+    car     outcome    agreed km  projected  pooled  services  tires  catch-up  monthly  months left
+    TX-101  rewritten     100000     146000       0        +3     +1   1868.75   443.75           11
+    TX-102  held          100000      73000
+    TX-103  in band       100000     104000
+    TX-104  too early     180000
+
+    Rewritten: 1 of 4. Total catch-up: 1868.75
+
+If a reading is in doubt, give `review` or `settle` a `--hold CAR` for each car that should wait. None of its contracts is rewritten, and the open ones are shown as `held`, or with `"held": true` in JSON. A name that isn't exactly a car's stops the command. A held car's records are still checked, so one whose odometer runs backward, or whose projection is above 9,999,999 km, still has to be corrected first.
+
+**A held car offsets no other.** Here TX-101 is charged for all 46,000 km, and TX-102's later settlement won't pool them. To keep the offset, hold both cars. A hold isn't saved, so give it again to each settlement that should leave the car out. `close` doesn't take one.
 
 ### Closing a contract
     $ tmp/main settle tmp/fleet.json --on 2026-01-01 > /dev/null
@@ -61,19 +75,20 @@ Start from [examples/fleet.json](examples/fleet.json). Distances are whole kilom
 
 A contract that ended early can be renewed from that day, once it's closed. It takes no later reading, so a replacement before the renewal goes in its last one, as `new_odometer_km`.
 
-**Leave a closed contract as it is.** The fleet is refused if an edit changes its figures, or takes one side of a match out of the list or the pool. Contracts that were matched leave the file together.
+**Leave a closed contract as it is.** The fleet is refused if an edit changes its figures, or takes one side of a match out of the list or the pool. Contracts that were matched leave the file together. One with no match may change pools, so long as both pools still balance, and its waiting kilometers go along.
 
 ## The library
-In another Stet project, run `stet add DIR coop/mileage` with this folder as DIR, and then `import coop/mileage`. [mileage.stet](mileage.stet) lists the types, and [src/fleet.stet](src/fleet.stet) has the calls: `Fleet.review(date)`, `Fleet.settle(date)`, `Fleet.close(car, date, early_end)` and `Fleet.preview_close`, which takes the same as `close`. They work on plain records with the fields above, take any date, and use no files or clock. They refuse a fleet with a `BadContract` or an `Inconsistency`, and a closing with a `CannotClose`. [examples/demo.stet](examples/demo.stet) is a whole program that uses the library.
+In another Stet project, run `stet add DIR coop/mileage` with this folder as DIR, and then `import coop/mileage`. [mileage.stet](mileage.stet) lists the types, and [src/fleet.stet](src/fleet.stet) has the calls: `Fleet.review(date, held)`, `Fleet.settle(date, held)`, `Fleet.close(car, date, early_end)` and `Fleet.preview_close`, which takes the same as `close`. `held` is a list of cars, and may be left out. They work on plain records with the fields above, take any date, and use no files or clock. They refuse a fleet with a `BadContract` or an `Inconsistency`, a held name that isn't a car with `Inconsistency.unknown_held_car`, and a closing with a `CannotClose`. [examples/demo.stet](examples/demo.stet) is a whole program that uses the library.
 
 ## What's proved
-The claims are on `Fleet.review`, `Fleet.settle` and `Fleet.close` themselves, in the terms of [src/fleet_rules.stet](src/fleet_rules.stet), [src/closing_rules.stet](src/closing_rules.stet) and [src/rebate_rules.stet](src/rebate_rules.stet). They hold for every fleet and date.
+The claims are on `Fleet.review`, `Fleet.settle` and `Fleet.close` themselves, in the terms of [src/fleet_rules.stet](src/fleet_rules.stet), [src/closing_rules.stet](src/closing_rules.stet) and [src/rebate_rules.stet](src/rebate_rules.stet). They hold for every fleet and date, whichever cars are held.
 
 Of every review that isn't refused:
 - **Distance.** Each projection is just what NOTES.md's rule gives for all of the contract's readings up to the review, in whatever order they come, and its own plan's `min_history_days`. A replacement erases nothing, and a projection is never below a distance that was read inside the term by then.
 - **Renewals.** A contract's projection, or the distance that it was closed with, stops at or before the point on the odometer that its renewal counts from, once the renewal is projected or closed.
-- **The band.** A contract is rewritten exactly when its projection is outside its band, and then to that distance.
-- **Pools.** In each pool, the kilometers received equal the kilometers given, and a car with no pool does neither. No car receives more than its agreed distance rises by, or gives more than it falls by. Distance that was charged or credited before, or that only undoes such a charge or credit, isn't pooled. A pool offsets all of the rest that it can, and its cars share in proportion, give or take a kilometer each.
+- **The band.** A contract is rewritten exactly when its projection is outside its band and its car isn't held, and then to that distance.
+- **Holds.** No contract of a held car is rewritten, and just its open ones are marked as held. The other rules here apply all the same to a car that was held before.
+- **Pools.** In each pool, the kilometers received equal the kilometers given, and a car with no pool does neither. No car receives more than its agreed distance rises by, or gives more than it falls by. Distance that was charged or credited before, or that only undoes such a charge or credit, isn't pooled. A pool's rewritten cars offset all of the rest that they can, and share in proportion, give or take a kilometer each.
 - **Prices.** The new price follows, to the cent, from the signed figures, the contract's own plan, the new distance and the distance pooled, so earlier charges never add to it. Each service or tire change is counted exactly when the term reaches it. With the same pooling, less distance never costs more.
 - **Bills.** The new monthly charge is the price divided by the months, rounded down, and is for just the bills that fall due after the review. Past bills, the catch-up and the charges to come add up to the new price, to the cent, and a refund is never more than was billed.
 
@@ -83,8 +98,8 @@ Of every closed contract, in a fleet that a review accepts or that `Fleet.close`
 - **Rebates.** Each is the difference in rates, to the nearest cent, up to what the charged contract's earlier rebates left of its final price. A contract's refund, and the rebates on its charge, never come to more than it was billed.
 
 Of refusals, settling and closing:
-- A fleet is refused if it has a car or a pool that's empty or has white space at either end, an unknown plan, readings or rewrites that contradict each other or the term, overlapping contracts, a renewal with readings that doesn't follow from a closing reading, a rewrite or a closing from after the review, a pool that doesn't balance, a settled price that its plan no longer gives, or a closing whose dates, figures or matches break the rules above. Any other is accepted, if its projections are within their limit, and its new prices and catch-ups would be however much is pooled.
-- `Fleet.settle` records exactly the rewrites that it reports, and changes nothing else. If it's refused, it changes nothing. Settling again on the same date is accepted, and bills nothing.
+- A fleet is refused if it has a car or a pool that's empty or has white space at either end, an unknown plan, readings or rewrites that contradict each other or the term, overlapping contracts, a renewal with readings that doesn't follow from a closing reading, a rewrite or a closing from after the review, a pool that doesn't balance, a settled price that its plan no longer gives, or a closing whose dates, figures or matches break the rules above. It's also refused if a held name isn't one of its cars. Any other is accepted, if its projections are within their limit, and its new prices and catch-ups would be however much is pooled.
+- `Fleet.settle` records exactly the rewrites that it reports, and changes nothing else, so a held car's contracts stay just as they were. If it's refused, it changes nothing. Settling again on the same date, with the same holds, is accepted, and bills nothing.
 - `Fleet.close` succeeds exactly when a review on its date would, the car has an open contract, and the earliest of those has the dates and readings that it needs and is within the limits. It records the closing that it reports, and matches all the kilometers that it can, in the list's order. Other contracts only gain those matches. If it's refused, it changes nothing.
 - The `review` command and `close --preview` only read files. `settle` and `close` print their reports only once their update of the file has succeeded.
 - The command never has the library settle, or close a fleet that it saves, on a date that's more than one day after the date in UTC that it read from the clock.
@@ -101,5 +116,5 @@ Of refusals, settling and closing:
 - The reports, the exit codes, and which contract and reason a refusal names.
 - That the standard library's white space is the characters that Unicode lists.
 - That the file survives crashes and simultaneous runs, and that a failed save is warned of.
-- Which car gets a pool's odd kilometer.
-- Whole terms on two plans, with early sales, final bills and rebates, against a separate month-by-month bookkeeper. That checks the rules that the claims state, as well as the code.
+- Which car gets a pool's odd kilometer, and that the other cars' findings are just what they'd be with the held ones out of the fleet.
+- Whole terms on two plans, with holds, early sales, final bills and rebates, against a separate month-by-month bookkeeper. That checks the rules that the claims state, as well as the code.

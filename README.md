@@ -85,10 +85,10 @@ The claims are on `Fleet.review`, `Fleet.settle` and `Fleet.close` themselves, i
 
 Of every review that isn't refused:
 - **Distance.** Each projection is just what NOTES.md's rule gives for all of the contract's readings up to the review, in whatever order they come, and its own plan's `min_history_days`. A replacement erases nothing, and a projection is never below a distance that was read inside the term by then.
-- **Renewals.** A contract's projection, or the distance that it was closed with, stops at or before the point on the odometer that its renewal counts from, once the renewal is projected or closed.
+- **Renewals.** Once a renewal is projected or closed, the old contract's projection or final distance stops at or before the point on the odometer where the renewal starts.
 - **The band.** A contract is rewritten exactly when its projection is outside its band and its car isn't held, and then to that distance.
-- **Holds.** No contract of a held car is rewritten, and just its open ones are marked as held. The other rules here apply all the same to a car that was held before.
-- **Pools.** In each pool, the kilometers received equal the kilometers given, and a car with no pool does neither. No car receives more than its agreed distance rises by, or gives more than it falls by. Distance that was charged or credited before, or that only undoes such a charge or credit, isn't pooled. A pool's rewritten cars offset all of the rest that they can, and share in proportion, give or take a kilometer each.
+- **Holds.** No contract of a held car is rewritten. Its open contracts are marked as held, and no others are. Once the hold is gone, the other rules apply to it as usual.
+- **Pools.** In each pool, the kilometers received equal the kilometers given, and a car with no pool does neither. No car receives more than its agreed distance rises by, or gives more than it falls by. Distance that was charged or credited before, or that only undoes such a charge or credit, isn't pooled. Apart from that, a pool's rewritten cars offset all that they can, and share in proportion, give or take a kilometer each.
 - **Prices.** The new price follows, to the cent, from the signed figures, the contract's own plan, the new distance and the distance pooled, so earlier charges never add to it. Each service or tire change is counted exactly when the term reaches it. With the same pooling, less distance never costs more.
 - **Bills.** The new monthly charge is the price divided by the months, rounded down, and is for just the bills that fall due after the review. Past bills, the catch-up and the charges to come add up to the new price, to the cent, and a refund is never more than was billed.
 
@@ -98,14 +98,25 @@ Of every closed contract, in a fleet that a review accepts or that `Fleet.close`
 - **Rebates.** Each is the difference in rates, to the nearest cent, up to what the charged contract's earlier rebates left of its final price. A contract's refund, and the rebates on its charge, never come to more than it was billed.
 
 Of refusals, settling and closing:
-- A fleet is refused if it has a car or a pool that's empty or has white space at either end, an unknown plan, readings or rewrites that contradict each other or the term, overlapping contracts, a renewal with readings that doesn't follow from a closing reading, a rewrite or a closing from after the review, a pool that doesn't balance, a settled price that its plan no longer gives, or a closing whose dates, figures or matches break the rules above. It's also refused if a held name isn't one of its cars. Any other is accepted, if its projections are within their limit, and its new prices and catch-ups would be however much is pooled.
+- A fleet is refused for any of these:
+  - A car or a pool that's empty or has white space at either end, an unknown plan, or a held name that isn't one of its cars.
+  - Within one contract, a reading before the start, an odometer that runs backward, or a replacement that shares its day with another reading.
+  - Overlapping contracts, or a renewal that has readings and doesn't follow from the old contract's closing reading.
+  - Rewrites that are out of order or have the wrong number of months left, or a rewrite or a closing from after the review.
+  - A pool that doesn't balance, or a contract whose bills, as the file now gives them, don't add up to the price that its plan gives.
+  - A closing whose dates, figures or matches break the rules above.
+- Any other fleet is accepted, unless a projection is above its limit, or a new price or a catch-up could be.
 - `Fleet.settle` records exactly the rewrites that it reports, and changes nothing else, so a held car's contracts stay just as they were. If it's refused, it changes nothing. Settling again on the same date, with the same holds, is accepted, and bills nothing.
 - `Fleet.close` succeeds exactly when a review on its date would, the car has an open contract, and the earliest of those has the dates and readings that it needs and is within the limits. It records the closing that it reports, and matches all the kilometers that it can, in the list's order. Other contracts only gain those matches. If it's refused, it changes nothing.
 - The `review` command and `close --preview` only read files. `settle` and `close` print their reports only once their update of the file has succeeded.
 - The command never has the library settle, or close a fleet that it saves, on a date that's more than one day after the date in UTC that it read from the clock.
 
 ### Where the proofs stop
-- They take the fleet's records as true. The review can't tell if someone deletes a contract's last rewrites and its pool still balances, or restores an older copy of the file, so those are billed again. The same goes for a deleted closing that has no match and no early renewal, and a match that's undone by hand on both sides can be made again. Nor can it tell of a wrong or deleted reading, or a wrong `start_odometer_km`, that contradicts nothing else in the file. A renewal is only checked while the old contract is there, under the same `car`. They also suppose that the garage billed what the records say, and that the computer's clock is right.
+- They take the fleet's records as true, and suppose that the garage billed what those say, and that the computer's clock is right. So these slips aren't caught, and can give a wrong bill:
+  - **A reading that's in both a contract and its renewal.** The renewal's readings aren't compared with the old contract's. If a replacement on the day of the renewal is in both, the old odometer's distance is billed again ([REVIEWS.md](REVIEWS.md), bug 1).
+  - **An edit to an open contract's signed `monthly_charge` or `term`,** if it was only rewritten once all its months were billed. Past bills are worked out from those fields, so they seem to change too (bug 2).
+  - A wrong or deleted reading, or a wrong `start_odometer_km`, that breaks none of the rules above. A renewal is only checked while the old contract is there, under the same `car`.
+  - Restoring an older copy of the file, deleting a contract's last rewrites while its pool still balances, or deleting a closing that has no match and no early renewal. Those are billed again. A match that's undone by hand on both sides can be made again.
 - They're about calls that return. Overflow and indexes are checked at run time, where a failure stops the command before it saves.
 - They rely on the standard library's dates, decimals, sorting and trimming, which come with their own claims.
 

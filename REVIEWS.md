@@ -47,3 +47,34 @@ I tried each of these. None breaks a written rule, but each could hurt a user.
 - A file that's cut short, doubled, piped in, reached by a symbolic link or replaced during a settlement. Also a killed run, 20 runs at once, and a full or closed output.
 - 200,000 cars in one pool (1.6 s), a million shuffled readings (0.4 s), 200,000 replacements, and a contract with 50,000 matches (3 s to review).
 - The library from another project, with tied shares, a repeated hold and a preview.
+
+## 2027-01-09, a second review, at 2454cd6
+I found one more bug. It breaks the same rule as bug 2, but in a case that README.md's warning doesn't cover. The code hasn't changed since the review above, so bugs 1 and 2 are still open, and the numbers here go on from there.
+
+### Bug 3: a settled contract's term can be edited at any time, so long as its end stays the same
+**Input.** On the example, `settle --on 2026-01-01`. That settles TX-102 at 6300.00, with 11 months left. Change its `term` to what remains of it, `{ "start": "2026-01-01", "months": 12 }`. Add the reading `{ "date": "2026-07-01", "km": 66600 }`, which keeps its pace, and run `settle --on 2026-07-01`.
+
+**Right answer.** Exit with 1. NOTES.md says that a review is refused "if an edit to a plan or a contract would change a settled price", and this one takes it to 2700.00. The same change to just `start`, or to just `months`, is refused. Without the edit, TX-102 is in band at 73,000 km and owes no catch-up.
+
+**What it did.** It exited with 0, and rewrote TX-102 to 110,104 km, with a catch-up of 1940.55 and 475.43 a month. The first year's 36,500 km, which were settled, count as driven in 2026, and `--json` gives the old price as 2700.00.
+
+A longer term gets through too. After the same settlement, give TX-101 `{ "start": "2024-01-01", "months": 36 }`, and settling again on 2026-01-01 refunds 1207.59.
+
+### For the owner to decide
+I tried each of these. None breaks a written rule, but each could hurt a user.
+
+10. **Should a renewal be "too early" while its readings are going into the old contract?** Start TX-103 on 2024-01-01, with 100,000 km on 2026-01-01, and enter its renewal from there with no readings. Put 220,000 on 2027-01-01 in the old contract. `settle --on 2027-01-01` shows "in band" and "too early", and bills nothing. With that reading in the renewal, the catch-up is 6012.50.
+11. **Should `close` take a reading from long after the term's end?** Start TX-103 on 2024-01-01, with 50,000 km on 2025-01-01. It ends its term on just the agreed 100,000, is parked, and is next read on 2027-01-01. Closing it then counts 75,000 km and refunds 1150.00, and no command reopens it.
+12. **Should a pool offset cars when that costs it money?** Put TX-102 on a plan like `sedan`, with 0.12 for excess and 0.08 for unused distance. The example's catch-ups total 650.00 with the pool, and 211.25 without. A closing doesn't match such a pair.
+13. **Should names that look the same be refused?** A copy of TX-102's contract, with a zero-width space, a byte-order mark or U+200E after the name, is accepted. That one taxi then gives away 46,000 km of its 27,000, as a padded name once did. `--hold TX-103` misses a renewal that's named that way, and bills it. The two Unicode spellings of "café" are different pools.
+14. **Should a report say which of a car's contracts a line is for, and `close` take that?** A finding has only the car, in the table and in JSON, so a contract and its renewal are told apart by their order. If both are ready, the same `close` run twice closes both, as README.md warns.
+15. **Should a start that the readings put in doubt be refused?** With `start_odometer_km` left at 0, a reading of 30,000 on the term's first day counts as driven that day. With 82,000 a year later, TX-103 is billed 2708.37, though it's in band. And a renewal may start 30,000 km above a closing reading from the day before.
+16. **Should closing a sold car mention a renewal that was entered ahead?** It stays open, shows as "too early" from then on, and can't be closed without a reading. It has to be deleted by hand.
+17. **Should the library be able to close many contracts in one call?** Each `Fleet.close` reviews the whole fleet. Closing all of 500 contracts took 0.2 s, 2,000 took 4 s, and 10,000 took 168 s, where one review takes 0.1 s.
+
+### What else I tried, and found right
+- 300 random fleets with renewals and replacements, against the command as it was before holds (2,400 settlements and 1,281 closings) and before closings (1,317 settlements). The answers were the same, and the older files still load.
+- About 26,000 single edits to settled and closed fleets: a field changed, or an entry deleted or doubled. None panicked. The only ones accepted that changed a settled price were bug 2's and a deleted rewrite (question 8).
+- The run-time checks that `stet review --guards` lists, by reading them, and 864 runs with distances, prices, terms and dates at their limits. None panicked.
+- A save keeps the file's owner, permissions and extended attributes. Also a file name of 255 bytes or with invalid UTF-8, a limit on file size, a FIFO, and 12 settlements at once, half of them through a chain of links.
+- UTF-16, Latin-1 and CRLF files, `52.000` for a distance, ways to mistype `--preview`, and the limit on dates in the furthest time zones.

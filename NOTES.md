@@ -1,7 +1,7 @@
 # Notes
 
 ## Open questions about the spec
-1. Should holding a car also keep the rest of its pool waiting? For now they're settled without it, so they can't offset against it, then or in a later settlement. In the example, holding TX-102 takes TX-101's catch-up from 1137.50 to 1868.75. To keep an offset, hold both cars.
+None.
 
 ## Rules that must always hold
 1. A contract is rewritten only when its projection leaves the agreed band.
@@ -17,6 +17,7 @@
 11. Nothing is billed or recorded for a held car.
 12. Once a car that was held is rewritten, its bills add up to its new price, to the cent.
 13. With no car held, every answer is what it would be if there were no holds.
+14. A hold doesn't keep its pool waiting. The other cars are settled without the held one, and don't offset against it.
 
 ## Other rules
 - The projection carries the average daily distance, from the start to the last reading on or before the review, to the end of the term. It's rounded down.

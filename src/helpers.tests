@@ -13,6 +13,10 @@ pub fn days_after(date: Date, days: Int) -> Date {
   date.plus_days(days) else panic("a test's date is beyond the calendar")
 }
 
+pub fn reading(date: Text, km: Km, new_odometer_km: Km? = none) -> Reading {
+  Reading { date: day(date), km, new_odometer_km }
+}
+
 pub fn sedan() -> Plan {
   Plan {
     service: Job { price: 250, every_km: 15_000, every_months: 12 },
@@ -60,6 +64,28 @@ pub fn example_fleet() -> Fleet { json.decode<Fleet>(example) }
 pub fn settled_example() -> Fleet {
   var taxis = example_fleet()
   _ = taxis.settle(day("2026-01-01"))
+  taxis
+}
+
+// Two copies of the example's TX-103, alone in a fleet. The first starts on 2024-01-01 at 0 km, and
+// its renewal on 2026-01-01.
+pub fn renewed_example(
+  take old_readings: List<Reading>,
+  start_odometer_km: Km,
+  take readings: List<Reading>,
+) -> Fleet {
+  var taxis = example_fleet()
+  car = taxis.contracts[2]
+  taxis.contracts = [
+    Contract { ..car, term: Term { start: day("2024-01-01"), months: 24 }, readings: old_readings },
+    Contract {
+      ..car,
+      term: Term { start: day("2026-01-01"), months: 24 },
+      start_odometer_km,
+      readings,
+    },
+  ]
+
   taxis
 }
 

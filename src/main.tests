@@ -4,7 +4,7 @@ import server/scenarios {
   read_file, run_command, start_command, write_file,
 }
 import ./contract { Band, Contract }
-import ./helpers { day, days_after, halfway }
+import ./helpers { day, days_after, halfway, reading, renewed_example }
 import ./odometer { Reading }
 import ./term { Term }
 
@@ -774,4 +774,52 @@ test "a hold doesn't excuse a future date, and close doesn't take one" with scen
 test "settlements with different holds at once act as if one ran after the other" with scenarios {
   other = each(settle_example, "{settle_example} --hold TX-101")
   with_example(() => check_concurrent("{settle_example} --hold TX-102", other))
+}
+
+// Every command has to refuse this fleet with this message, even if the car is held, and leave the
+// file alone.
+fn expect_refused(taxis: Fleet, car: Str, date: Str, message: Str) {
+  contents = json.encode(taxis)
+  write_file("fleet.json", contents)
+  for command in [
+    "review",
+    "review --hold {car}",
+    "settle",
+    "settle --hold {car}",
+    "close --car {car}",
+    "close --car {car} --preview",
+  ] {
+    expect run_command("{command} fleet.json --on {date}") == refused("car {car}: {message}")
+    expect read_file("fleet.json") == contents
+  }
+}
+
+test "a renewal takes no reading on the day of the old contract's replacement" with scenarios {
+  replaced = reading("2026-01-01", 100_000, 0)
+  (first, km) = each(
+    (replaced, 50_000),
+    (reading("2026-01-01", 100_000), 150_000),
+    (reading("2026-01-01", 0), 50_000),
+  )
+  var taxis = renewed_example([replaced], 0, [reading("2027-01-01", km), first])
+  renewal = taxis.contracts.remove(1)
+  match each("open", "closed", "ended early") {
+    "open" => {}
+    "closed" => _ = taxis.close("TX-103", day("2026-01-01"))
+    else => {
+      taxis.contracts[0].term.months = 36
+      _ = taxis.close("TX-103", day("2026-01-01"), day("2026-01-01"))
+    }
+  }
+
+  taxis.contracts.insert(each(0, 1), renewal)
+  with_example(() => {
+    set_clock(moment("2027-01-09T12:00:00Z"))
+    expect_refused(
+      taxis,
+      "TX-103",
+      "2027-01-01",
+      "its old contract has a replacement on 2026-01-01, so its renewal can't have a reading of that day",
+    )
+  })
 }

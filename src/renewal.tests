@@ -1,14 +1,10 @@
 // Tests of a car that goes from one contract to the next.
 import ./contract { Contract }
 import ./fleet { Fleet }
-import ./helpers { close, day, example_fleet, sedan, signed }
+import ./helpers { close, day, example_fleet, reading, renewed_example, sedan, signed }
 import ./odometer { Reading }
 import ./term { Term }
 import ./units { Km }
-
-fn reading(date: Text, km: Km, new_odometer_km: Km? = none) -> Reading {
-  Reading { date: day(date), km, new_odometer_km }
-}
 
 // A contract that starts at 0 km, and ends on 2027-01-01.
 fn first_term(take readings: List<Reading>) -> Contract { Contract { ..signed("a"), readings } }
@@ -111,6 +107,19 @@ test "an odometer that's replaced after an early end is recorded in its last rea
   var taxis = renewed_early("2026-01-10", 0)
   taxis.contracts[1].readings[0].new_odometer_km = 0
   expect taxis.review(day("2026-02-01")).size == 5
+}
+
+test "a replacement on the day of a renewal may be in either contract" {
+  plain = reading("2026-01-01", 100_000)
+  replaced = reading("2026-01-01", 100_000, 0)
+  var taxis = each(
+    renewed_example([replaced], 0, [reading("2027-01-01", 50_000)]),
+    renewed_example([plain], 100_000, [replaced, reading("2027-01-01", 50_000)]),
+    renewed_example([plain], 100_000, [plain, reading("2027-01-01", 150_000)]),
+  )
+  for finding in taxis.settle(day("2027-01-01")) {
+    expect finding.projected_km == 100_000 and finding.repricing is none
+  }
 }
 
 // A month's driving, after which the odometer is read and may be replaced.

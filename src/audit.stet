@@ -144,10 +144,24 @@ pub spec fn renewals_connect(contracts: [Contract]) -> Bool {
   }
 }
 
-// Once a renewal has readings, the old contract's last one is from between the two terms, and the
-// renewal counts on from it. After an early end, it's below none of that day's readings.
 pub spec fn hands_over(earlier: Contract, renewal: Contract) -> Bool {
   opaque
+  keeps_odometers_apart(earlier, renewal) and follows_closing_reading(earlier, renewal)
+}
+
+// A reading in the renewal could be of the odometer that was taken out, if it were from the day of
+// a replacement in the old contract.
+spec fn keeps_odometers_apart(earlier: Contract, renewal: Contract) -> Bool {
+  every replacement in earlier.readings {
+    if replacement.new_odometer_km is not none and replacement.date == renewal.term.start {
+      every reading in renewal.readings { reading.date != replacement.date }
+    }
+  }
+}
+
+// Once a renewal has readings, the old contract's last one is from between the two terms, and the
+// renewal counts on from it. After an early end, it's below none of that day's readings.
+spec fn follows_closing_reading(earlier: Contract, renewal: Contract) -> Bool {
   renewal.readings.size == 0 or any closing in earlier.readings {
     cover_of(earlier).end <= closing.date <= renewal.term.start
       and (every reading in earlier.readings { reading.date <= closing.date })

@@ -133,6 +133,7 @@ type Mistake =
   | mistyped_start(RenewalIndex, u16)
   | not_read(LegIndex)
   | filed_under_the_old_contract(LegIndex)
+  | copied_closing_reading(RenewalIndex)
 
 // One car's three contracts, of three months each, as a clerk who made these mistakes enters them.
 fn entered(legs: [Leg; 9], mistakes: [Mistake]) -> List<Contract> {
@@ -161,6 +162,11 @@ fn entered(legs: [Leg; 9], mistakes: [Mistake]) -> List<Contract> {
     match mistake {
       :copied_start(at) => contracts[at].start_odometer_km = contracts[at - 1].start_odometer_km
       :mistyped_start(at, km) => contracts[at].start_odometer_km = km
+      :copied_closing_reading(at) => {
+        start = contracts[at].term.start
+        closing = contracts[at - 1].readings.filter(read => read.date == start)
+        contracts[at].readings.append(closing)
+      }
       else => {}
     }
   }

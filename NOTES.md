@@ -18,6 +18,7 @@ None.
 12. Once a car that was held is rewritten, its bills add up to its new price, to the cent.
 13. With no car held, every answer is what it would be if there were no holds.
 14. A hold doesn't keep its pool waiting. The other cars are settled without the held one, and don't offset against it.
+15. A replacement on the day of a renewal never counts the old odometer's distance in both contracts.
 
 ## Other rules
 - The projection carries the average daily distance, from the start to the last reading on or before the review, to the end of the term. It's rounded down.
@@ -38,6 +39,7 @@ None.
 - Names are checked before the other records, and the first contract with a bad one is named, its `car` before its `pool`. A pool that's only white space counts as padded. A plan's name may be any text.
 - A car may have several contracts if their terms don't overlap, counting a closed one up to the day that it ended, and each one after its first is a renewal. So another vehicle that takes over its name is entered as a replaced odometer.
 - Once a renewal has a reading, the old contract needs its closing reading. The renewal's `start_odometer_km` doesn't stand in for that.
+- If the old contract has a replacement on the day that its renewal starts, any reading of that day in the renewal is refused, even if the old one is closed or ended early.
 - A renewal may start above the closing reading only if that's from an earlier day. Distance between two terms is in neither.
 - A review is refused if it's dated before a recorded rewrite or closing, if an edit to a plan or a contract would change a settled price, or if a pool's offsets no longer balance. So new prices need a new plan, and contracts that have offset each other leave the file together.
 - The fleet's file is the only record of what was billed. A rewrite or a closing that's deleted from it is billed again, unless that contradicts another record, and no command prints a settlement or a closing again.

@@ -71,7 +71,7 @@ Start from [examples/fleet.json](examples/fleet.json). Distances are whole kilom
 
 **A `car` or a `pool` can't be empty, or begin or end with white space,** as Unicode defines it. Nothing is trimmed, and the fleet is refused until the name is corrected, even if it was settled with that name before. Cars that have already offset each other need the same corrected `pool`, and can't leave it out. Unicode doesn't count a zero-width space or a byte-order mark as white space, so those still make a different name.
 
-**To renew a contract,** add another for the same car. Before the renewal's first reading, give the old contract a closing reading, dated from the day that it ends to the day that the renewal starts. The renewal's `start_odometer_km` has to follow from that, and any later readings go in the renewal. If the odometer is replaced between the two terms, record that in the old contract.
+**To renew a contract,** add another for the same car. Before the renewal's first reading, give the old contract a closing reading, dated from the day that it ends to the day that the renewal starts. The renewal's `start_odometer_km` has to follow from that, and any later readings go in the renewal. If the odometer is replaced between the two terms, record that in the old contract. If that's on the day that the renewal starts, give the renewal no reading of that day, since it could be of either odometer.
 
 A contract that ended early can be renewed from that day, once it's closed. It takes no later reading, so a replacement before the renewal goes in its last one, as `new_odometer_km`.
 
@@ -102,6 +102,7 @@ Of refusals, settling and closing:
   - A car or a pool that's empty or has white space at either end, an unknown plan, or a held name that isn't one of its cars.
   - Within one contract, a reading before the start, an odometer that runs backward, or a replacement that shares its day with another reading.
   - Overlapping contracts, or a renewal that has readings and doesn't follow from the old contract's closing reading.
+  - A reading on a renewal's first day, if the old contract has a replacement on that day.
   - Rewrites that are out of order or have the wrong number of months left, or a rewrite or a closing from after the review.
   - A pool that doesn't balance, or a contract whose bills, as the file now gives them, don't add up to the price that its plan gives.
   - A closing whose dates, figures or matches break the rules above.
@@ -113,7 +114,6 @@ Of refusals, settling and closing:
 
 ### Where the proofs stop
 - They take the fleet's records as true, and suppose that the garage billed what those say, and that the computer's clock is right. So these slips aren't caught, and can give a wrong bill:
-  - **A reading that's in both a contract and its renewal.** The renewal's readings aren't compared with the old contract's. If a replacement on the day of the renewal is in both, the old odometer's distance is billed again ([REVIEWS.md](REVIEWS.md), bug 1).
   - **An edit to an open contract's signed `monthly_charge` or `term`,** if it was only rewritten once all its months were billed. Past bills are worked out from those fields, so they seem to change too (bug 2).
   - A wrong or deleted reading, or a wrong `start_odometer_km`, that breaks none of the rules above. A renewal is only checked while the old contract is there, under the same `car`.
   - Restoring an older copy of the file, deleting a contract's last rewrites while its pool still balances, or deleting a closing that has no match and no early renewal. Those are billed again. A match that's undone by hand on both sides can be made again.

@@ -16,6 +16,7 @@ pub type Inconsistency =
   | no_closing_reading(car: Text, end: Date)
   | read_after_renewal(car: Text, date: Date)
   | wrong_start_odometer(car: Text, start: Date)
+  | read_on_replacement_day(car: Text, date: Date)
   | rewrite_out_of_place(car: Text, date: Date)
   | settled_later(car: Text, date: Date)
   | closing_out_of_place(car: Text, date: Date)
@@ -40,6 +41,7 @@ pub Inconsistency is Shown {
       :read_after_renewal(car, date) =>
         "car {car}: the reading of {date} belongs in its renewal, and not in the old contract"
       :wrong_start_odometer(car, start) => "car {car}: its start_odometer_km on {start} doesn't follow from the old contract's readings"
+      :read_on_replacement_day(car, date) => "car {car}: its old contract has a replacement on {date}, so its renewal can't have a reading of that day"
       :rewrite_out_of_place(car, date) =>
         "car {car}: the rewrite of {date} is out of order, or doesn't fit the term"
       :settled_later(car, date) => "car {car}: it was settled on {date}, which is after this review"
@@ -301,12 +303,13 @@ fn check_handover(earlier: Contract, renewal: Contract) {
   // A renewal may be entered ahead of time. It counts nothing until it has a reading.
   if renewal.readings.is_empty() { return }
 
+  start = renewal.term.start
   last_read = earlier.readings.map(reading => reading.date).max() else earlier.term.start
   if last_read < earlier.end() {
     fail Inconsistency.no_closing_reading(earlier.car, earlier.end())
   }
 
-  if last_read > renewal.term.start {
+  if last_read > start {
     fail Inconsistency.read_after_renewal(earlier.car, last_read)
   }
 
@@ -318,8 +321,14 @@ fn check_handover(earlier: Contract, renewal: Contract) {
     and earlier.readings.any(
       reading => reading.date == last_read and km_shown(reading) > renewal.start_odometer_km
     )
-  if not follows or recounts {
-    fail Inconsistency.wrong_start_odometer(renewal.car, renewal.term.start)
+  if not follows or recounts { fail Inconsistency.wrong_start_odometer(renewal.car, start) }
+
+  // As within one contract, another reading on the day of a replacement could be of either
+  // odometer.
+  is_replaced =
+    earlier.readings.any(reading => reading.date == start and reading.new_odometer_km is not none)
+  if is_replaced and renewal.readings.any(reading => reading.date == start) {
+    fail Inconsistency.read_on_replacement_day(renewal.car, start)
   }
 }
 

@@ -823,3 +823,26 @@ test "a renewal takes no reading on the day of the old contract's replacement" w
     )
   })
 }
+
+test "a reading that belongs in a renewal is refused as soon as that's entered" with scenarios {
+  (date, taxis) = each(
+    (
+      "2027-01-01",
+      renewed_example(
+        [reading("2026-01-01", 100_000), reading("2027-01-01", 220_000)],
+        100_000,
+        [],
+      ),
+    ),
+    ("2026-01-10", renewed_example([reading("2026-01-10", 131_000)], 128_000, [])),
+  )
+  with_example(() => {
+    set_clock(moment("2027-01-09T12:00:00Z"))
+    expect_refused(
+      taxis,
+      "TX-103",
+      date,
+      "the reading of {date} belongs in its renewal, and not in the old contract",
+    )
+  })
+}

@@ -122,6 +122,49 @@ test "a replacement on the day of a renewal may be in either contract" {
   }
 }
 
+test "a renewal with no readings needs no closing reading" {
+  taxis = renewed_example([reading("2025-01-01", 50_000)], 100_000, [])
+  findings = taxis.review(day("2026-02-01"))
+  expect findings.map(finding => finding.projected_km) == [99_863, none]
+  expect findings.all(finding => finding.repricing is none)
+}
+
+test "a late reading that's moved to the renewal is billed there" {
+  var taxis =
+    renewed_example([reading("2026-01-01", 100_000)], 100_000, [reading("2027-01-01", 220_000)])
+  rewrites = taxis.settle(day("2027-01-01")).filter_map(finding => finding.repricing?.rewrite)
+  expect rewrites.map(rewrite => (rewrite.distance_km, rewrite.catch_up, rewrite.monthly_charge))
+    == [(240_000, 6012.50, 762.50)]
+
+  taxis =
+    renewed_example([reading("2026-01-01", 128_000)], 128_000, [reading("2026-01-10", 131_000)])
+  expect close(edit taxis, "TX-103", "2026-01-10").closing.figures.final_bill == 2300
+}
+
+test "a contract that was closed on a late reading can be renewed from the distance it counted" {
+  late = reading("2026-01-10", 131_000)
+  var taxis = renewed_example([late], 129_406, [late])
+  second = taxis.contracts.remove(1)
+  figures = close(edit taxis, "TX-103", "2026-01-10").closing.figures
+  expect (figures.driven_km, figures.final_bill) == (129_406, 2370.30)
+
+  taxis.contracts[0].readings = [reading("2026-01-01", 129_406)]
+  taxis.contracts.push(second)
+  expect taxis.review(day("2026-01-10")).map(finding => finding.closed_on)
+    == [day("2026-01-10"), none]
+}
+
+test "a contract that was closed on a late reading can be renewed from that reading" {
+  var taxis =
+    renewed_example([reading("2026-01-10", 131_000)], 131_000, [reading("2028-01-10", 231_000)])
+  var second = taxis.contracts.remove(1)
+  _ = close(edit taxis, "TX-103", "2026-01-10")
+
+  second.term.start = day("2026-01-10")
+  taxis.contracts.push(second)
+  expect taxis.review(day("2028-01-10"))[1].projected_km == 100_000
+}
+
 // A month's driving, after which the odometer is read and may be replaced.
 data Leg { km: u16, then_fitted_km: u16? }
 

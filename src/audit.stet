@@ -148,7 +148,14 @@ pub spec fn renewals_connect(contracts: [Contract]) -> Bool {
 
 pub spec fn hands_over(earlier: Contract, renewal: Contract) -> Bool {
   opaque
-  keeps_odometers_apart(earlier, renewal) and follows_closing_reading(earlier, renewal)
+  has_only_its_own_readings(earlier, renewal)
+    and keeps_odometers_apart(earlier, renewal)
+    and follows_closing_reading(earlier, renewal)
+}
+
+// Whatever the renewal holds, the old contract has no reading from after the renewal's start.
+spec fn has_only_its_own_readings(earlier: Contract, renewal: Contract) -> Bool {
+  every reading in earlier.readings { reading.date <= renewal.term.start }
 }
 
 // A reading in the renewal could be of the odometer that was taken out, if it were from the day of

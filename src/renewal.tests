@@ -176,6 +176,7 @@ type Mistake =
   | mistyped_start(RenewalIndex, u16)
   | not_read(LegIndex)
   | filed_under_the_old_contract(LegIndex)
+  | all_filed_under_the_old_contract(RenewalIndex)
   | copied_closing_reading(RenewalIndex)
 
 // One car's three contracts, of three months each, as a clerk who made these mistakes enters them.
@@ -205,6 +206,10 @@ fn entered(legs: [Leg; 9], mistakes: [Mistake]) -> List<Contract> {
     match mistake {
       :copied_start(at) => contracts[at].start_odometer_km = contracts[at - 1].start_odometer_km
       :mistyped_start(at, km) => contracts[at].start_odometer_km = km
+      :all_filed_under_the_old_contract(at) => {
+        misfiled = replace(edit contracts[at].readings, [])
+        contracts[at - 1].readings.append(misfiled)
+      }
       :copied_closing_reading(at) => {
         start = contracts[at].term.start
         closing = contracts[at - 1].readings.filter(read => read.date == start)

@@ -38,6 +38,7 @@ None.
 - One bad contract refuses the whole review. So do an unknown field, a reading before the start, an odometer that runs backward with no replacement, and a replacement that shares its day with another reading.
 - Names are checked before the other records, and the first contract with a bad one is named, its `car` before its `pool`. A pool that's only white space counts as padded. A plan's name may be any text.
 - A car may have several contracts if their terms don't overlap, counting a closed one up to the day that it ended, and each one after its first is a renewal. So another vehicle that takes over its name is entered as a replaced odometer.
+- As soon as a renewal is entered, a reading in the old contract from after the renewal's start is refused, even if the old one is closed.
 - Once a renewal has a reading, the old contract needs its closing reading. The renewal's `start_odometer_km` doesn't stand in for that.
 - If the old contract has a replacement on the day that its renewal starts, any reading of that day in the renewal is refused, even if the old one is closed or ended early.
 - A renewal may start above the closing reading only if that's from an earlier day. Distance between two terms is in neither.

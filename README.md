@@ -71,11 +71,15 @@ Start from [examples/fleet.json](examples/fleet.json). Distances are whole kilom
 
 **A `car` or a `pool` can't be empty, or begin or end with white space,** as Unicode defines it. Nothing is trimmed, and the fleet is refused until the name is corrected, even if it was settled with that name before. Cars that have already offset each other need the same corrected `pool`, and can't leave it out. Unicode doesn't count a zero-width space or a byte-order mark as white space, so those still make a different name.
 
-**To renew a contract,** add another for the same car. Before the renewal's first reading, give the old contract a closing reading, dated from the day that it ends to the day that the renewal starts. The renewal's `start_odometer_km` has to follow from that, and any later readings go in the renewal. If the odometer is replaced between the two terms, record that in the old contract. If that's on the day that the renewal starts, give the renewal no reading of that day, since it could be of either odometer.
+**To renew a contract,** add another for the same car. Before the renewal's first reading, give the old contract a closing reading, dated from the day that it ends to the day that the renewal starts. The renewal's `start_odometer_km` has to follow from that. Readings from after the renewal's start go in the renewal, and one that's in the old contract is refused as soon as the renewal is entered. If the odometer is replaced between the two terms, record that in the old contract. If that's on the day that the renewal starts, give the renewal no reading of that day, since it could be of either odometer.
 
 A contract that ended early can be renewed from that day, once it's closed. It takes no later reading, so a replacement before the renewal goes in its last one, as `new_odometer_km`.
 
-**Leave a closed contract as it is.** The fleet is refused if an edit changes its figures, or takes one side of a match out of the list or the pool. Contracts that were matched leave the file together. One with no match may change pools, so long as both pools still balance, and its waiting kilometers go along.
+**If a contract was already closed on a reading from after its renewal should start,** its final bill stands, and the distance that it counted, `driven_km`, can't change. Say that it ran from 0 km to 2026-01-01, and was closed on a reading of 131,000 on 2026-01-10, which counted 129,406 km. There are two ways to renew it:
+- Move the late reading to the renewal. Give the old contract a reading on the day that its term ends, of what the odometer would have shown after `driven_km`, and start the renewal from that. Here both are 129,406 on 2026-01-01. In general it's `start_odometer_km` plus `driven_km`, less what any replacements in the term took off the dial. Each kilometer is then in one of the two contracts.
+- Or leave the old contract alone, and start the renewal on the day of its last reading, at what that shows. The distance between the terms, here 1,594 km, is then in neither.
+
+**Otherwise, leave a closed contract as it is.** The fleet is refused if an edit changes its figures, or takes one side of a match out of the list or the pool. Contracts that were matched leave the file together. One with no match may change pools, so long as both pools still balance, and its waiting kilometers go along.
 
 ## The library
 In another Stet project, run `stet add DIR coop/mileage` with this folder as DIR, and then `import coop/mileage`. [mileage.stet](mileage.stet) lists the types, and [src/fleet.stet](src/fleet.stet) has the calls: `Fleet.review(date, held)`, `Fleet.settle(date, held)`, `Fleet.close(car, date, early_end)` and `Fleet.preview_close`, which takes the same as `close`. `held` is a list of cars, and may be left out. They work on plain records with the fields above, take any date, and use no files or clock. They refuse a fleet with a `BadContract` or an `Inconsistency`, a held name that isn't a car with `Inconsistency.unknown_held_car`, and a closing with a `CannotClose`. [examples/demo.stet](examples/demo.stet) is a whole program that uses the library.
@@ -102,7 +106,7 @@ Of refusals, settling and closing:
   - A car or a pool that's empty or has white space at either end, an unknown plan, or a held name that isn't one of its cars.
   - Within one contract, a reading before the start, an odometer that runs backward, or a replacement that shares its day with another reading.
   - Overlapping contracts, or a renewal that has readings and doesn't follow from the old contract's closing reading.
-  - A reading on a renewal's first day, if the old contract has a replacement on that day.
+  - A reading in an old contract from after its renewal's start, or one in the renewal on its first day if the old contract has a replacement on that day.
   - Rewrites that are out of order or have the wrong number of months left, or a rewrite or a closing from after the review.
   - A pool that doesn't balance, or a contract whose bills, as the file now gives them, don't add up to the price that its plan gives.
   - A closing whose dates, figures or matches break the rules above.

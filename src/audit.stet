@@ -305,19 +305,21 @@ fn check_renewals(contracts: [Contract]) {
 // Without a closing reading, the old contract's distance would stay an estimate, which could take
 // in kilometers that the renewal counts too.
 fn check_handover(earlier: Contract, renewal: Contract) {
+  proved require earlier.term.start <= renewal.term.start
+
   claim succeeds == hands_over(earlier, renewal)
+
+  start = renewal.term.start
+  last_read = earlier.readings.map(reading => reading.date).max() else earlier.term.start
+  if last_read > start {
+    fail Inconsistency.read_after_renewal(earlier.car, last_read)
+  }
 
   // A renewal may be entered ahead of time. It counts nothing until it has a reading.
   if renewal.readings.is_empty() { return }
 
-  start = renewal.term.start
-  last_read = earlier.readings.map(reading => reading.date).max() else earlier.term.start
   if last_read < earlier.end() {
     fail Inconsistency.no_closing_reading(earlier.car, earlier.end())
-  }
-
-  if last_read > start {
-    fail Inconsistency.read_after_renewal(earlier.car, last_read)
   }
 
   follows =

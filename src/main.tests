@@ -4,7 +4,7 @@ import server/scenarios {
   read_file, run_command, start_command, write_file,
 }
 import ./contract { Band, Contract }
-import ./helpers { day, days_after, halfway, reading, renewed_example }
+import ./helpers { day, days_after, halfway, reading, renewed_example, settled_example }
 import ./odometer { Reading }
 import ./term { Term }
 
@@ -844,5 +844,83 @@ test "a reading that belongs in a renewal is refused as soon as that's entered" 
       date,
       "the reading of {date} belongs in its renewal, and not in the old contract",
     )
+  })
+}
+
+const edited = "its plan or its figures have changed since it was settled"
+
+// The example's rewrites, as they were saved before a rewrite had its price.
+fn older_settlement(date: Str, catch_ups: (Str, Str), months_left: Int) -> Fleet {
+  var text: Text = example
+  for (last_read, km, pooled_km, catch_up, charge) in [
+    ("35000 }\n      ]", 146_000, 27_000, catch_ups.0, "387.50"),
+    ("48500 }]", 73_000, -27_000, catch_ups.1, "262.50"),
+  ] {
+    text = text.replace(last_read, """
+      {last_read}, "rewrites": [\{ "date": "{date}", "distance_km": {km}, "pooled_km": {pooled_km},
+        "catch_up": {catch_up}, "monthly_charge": {charge}, "months_left": {months_left} }]
+      """)
+  }
+
+  json.decode_strict<Fleet>(text)
+}
+
+test "a settled term can't be changed, even if its end stays the same" with scenarios {
+  var taxis = each(settled_example(), older_settlement("2026-01-01", ("1137.50", "-487.50"), 11))
+  taxis.contracts[1].readings.push(reading("2026-07-01", 66_600))
+
+  // TX-103 has no rewrite, and so no settled price.
+  taxis.contracts[2].monthly_charge = 350
+  with_example(() => {
+    set_clock(moment("2027-01-09T12:00:00Z"))
+    write_file("fleet.json", json.encode(taxis))
+    expect run_command("review fleet.json --on 2026-07-01")
+      == CommandResult { stdout: settled_report }
+
+    (at, start, months) = each((1, "2026-01-01", 12), (0, "2024-01-01", 36))
+    taxis.contracts[at].term = Term { start: day(start), months }
+    expect_refused(taxis, taxis.contracts[at].car, "2026-07-01", edited)
+  })
+}
+
+test "a settled term can't be changed, even if the rewrite moved no money" with scenarios {
+  var taxis = json.decode<Fleet>(example)
+  for at, km in [52_000, 60_000] {
+    taxis.contracts[at].readings = [reading("2026-01-01", km)]
+    taxis.contracts[at].band = Band { under_percent: 1, over_percent: 1 }
+  }
+
+  repricings = taxis.settle(day("2026-01-01")).filter_map(finding => finding.repricing)
+  expect repricings.map(made => (made.rewrite.distance_km, made.rewrite.catch_up, made.new_price))
+    == [(104_000, 0, 7200), (96_000, 0, 7200)]
+
+  taxis.contracts[1].term = Term { start: day("2026-01-01"), months: 12 }
+  with_example(() => {
+    set_clock(moment("2027-01-09T12:00:00Z"))
+    expect_refused(taxis, "TX-102", "2026-07-01", edited)
+  })
+}
+
+test "what was signed can't be changed after a settlement with no months left" with scenarios {
+  var taxis = json.decode<Fleet>(example)
+  _ = taxis.settle(day("2026-12-01"))
+  if each(false, true) {
+    taxis = older_settlement("2026-12-01", ("2100.00", "-900.00"), 0)
+  }
+
+  closing = "close fleet.json --car TX-101 --on 2026-12-15 --ended 2026-01-01"
+  with_example(() => {
+    set_clock(moment("2027-01-09T12:00:00Z"))
+    write_file("fleet.json", json.encode(taxis))
+    expect run_command("{closing} --preview").stdout.contains("3770.00  9300.00    -5530.00\n")
+
+    match each("charge", "months") {
+      "charge" => taxis.contracts[0].monthly_charge = 387.50
+      else => taxis.contracts[0].term.months = 12
+    }
+
+    expect_refused(taxis, "TX-101", "2026-12-01", edited)
+    expect run_command(closing) == refused("car TX-101: {edited}")
+    expect saved_fleet() == taxis
   })
 }

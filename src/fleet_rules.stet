@@ -113,6 +113,38 @@ pub spec fn is_billed_once(contract: Contract, finding: Finding) -> Bool {
     and contract.can_refund(repricing.rewrite)
 }
 
+// However a fleet is edited after a settlement, it's only accepted if the price is still the one
+// that was reported.
+pub proof fn no_edit_changes_a_settled_price(
+  original: Fleet,
+  date: Date,
+  held: [Text],
+  edited: Fleet,
+  later_date: Date,
+  later_held: [Text],
+) {
+  claim if original.review(date, held) succeeds and edited.review(later_date, later_held) succeeds {
+    every finding in original.review(date, held) {
+      every contract in edited.contracts { edited.keeps_price(contract, finding) }
+    }
+  }
+}
+
+// If the contract has this finding's rewrite, its bills as they then stood add up to the reported
+// price. Until there's another rewrite, that's also the price that its plan gives.
+spec fn Fleet.keeps_price(self, contract: Contract, finding: Finding) -> Bool {
+  Repricing { rewrite, new_price, .. } = finding.repricing else return true
+  plan = @plans.get(contract.plan) else return false
+  (every at, recorded in contract.rewrites {
+    if recorded == rewrite {
+      contract.cents_billed_in_all(contract.rewrites[..at + 1]) == new_price.units
+    }
+  })
+    and if contract.rewrites.last() == rewrite {
+      contract.cents_due(plan, rewrite.distance_km, rewrite.pooled_km) == new_price.units
+    }
+}
+
 // The new monthly charge is for just the bills that fall due after the review.
 pub spec fn takes_effect_after(date: Date, contract: Contract, finding: Finding) -> Bool {
   opaque

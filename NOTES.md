@@ -1,7 +1,7 @@
 # Notes
 
 ## Open questions about the spec
-None.
+1. Should an edit to a plan be refused if it only bears on a rewrite that a later one has replaced, such as a new excess rate once the car is back under its signed distance? For now it's accepted, since it changes no bill, and leaves the contract's price as it is.
 
 ## Rules that must always hold
 1. A contract is rewritten only when its projection leaves the agreed band.
@@ -19,6 +19,7 @@ None.
 13. With no car held, every answer is what it would be if there were no holds.
 14. A hold doesn't keep its pool waiting. The other cars are settled without the held one, and don't offset against it.
 15. A replacement on the day of a renewal never counts the old odometer's distance in both contracts.
+16. No edit changes a settled price unnoticed, apart from README.md's limit on older files.
 
 ## Other rules
 - The projection carries the average daily distance, from the start to the last reading on or before the review, to the end of the term. It's rounded down.
@@ -43,6 +44,8 @@ None.
 - If the old contract has a replacement on the day that its renewal starts, any reading of that day in the renewal is refused, even if the old one is closed or ended early.
 - A renewal may start above the closing reading only if that's from an earlier day. Distance between two terms is in neither.
 - A review is refused if it's dated before a recorded rewrite or closing, if an edit to a plan or a contract would change a settled price, or if a pool's offsets no longer balance. So new prices need a new plan, and contracts that have offset each other leave the file together.
+- An edit is refused whenever the price was settled, even after the last monthly bill. Every rewrite has to fit the bills up to it: they add up to its `price`, if it has one, and give its monthly charge. The plan has to give the last rewrite's price.
+- A settlement doesn't add a `price` to older rewrites.
 - The fleet's file is the only record of what was billed. A rewrite or a closing that's deleted from it is billed again, unless that contradicts another record, and no command prints a settlement or a closing again.
 - `settle` and `close` check their date before they read the file, so a date after tomorrow exits with 2 whatever the fleet holds, even if nothing is due.
 - So that arithmetic can't overflow, a distance is at most 9,999,999 km, a price 1,000,000,000, a price per kilometer or a percentage 1,000,000, and a term 1,200 months.

@@ -66,10 +66,14 @@ Start from [examples/fleet.json](examples/fleet.json). Distances are whole kilom
 | | `band` | How far `under_percent` and `over_percent` the projection may be |
 | | `start_odometer_km` | The odometer when the term starts |
 | | `readings`? | A `date` and `km` each, in any order. For a replacement, `km` is the old odometer's last reading and `new_odometer_km` is the new one's first |
-| | `rewrites`? | Written by `settle`, with each catch-up and monthly charge |
+| | `rewrites`? | Written by `settle`, with each catch-up and monthly charge, and the whole term's `price`? as it was settled |
 | | `closing`? | Written by `close`, with the final bill's `figures`, the `unmatched_km` that still wait, and the `rebates`. Each rebate is listed in both of its contracts, and is paid once, at the later closing |
 
 **A `car` or a `pool` can't be empty, or begin or end with white space,** as Unicode defines it. Nothing is trimmed, and the fleet is refused until the name is corrected, even if it was settled with that name before. Cars that have already offset each other need the same corrected `pool`, and can't leave it out. Unicode doesn't count a zero-width space or a byte-order mark as white space, so those still make a different name.
+
+**An edit that changes a settled price is refused,** whether it's to the `term`, to the other signed figures or to the plan. Undo it, and give new prices a new plan.
+
+**Older files have a limit.** A rewrite that was saved without a `price` only shows it through its monthly charge. So an edit gets through if the edited price, divided by the edited months, still gives the monthly charge of each of the contract's rewrites. For example, if a rewrite left the price as it was signed, the `term` can be changed so long as its end stays the same. The limit ends with the contract's next rewrite. If an older file was settled or closed again after an edit that's now refused, undo the edit, delete the rewrites and closings that followed from it, and reverse their bills.
 
 **To renew a contract,** add another for the same car. Before the renewal's first reading, give the old contract a closing reading, dated from the day that it ends to the day that the renewal starts. The renewal's `start_odometer_km` has to follow from that. Readings from after the renewal's start go in the renewal, and one that's in the old contract is refused as soon as the renewal is entered. If the odometer is replaced between the two terms, record that in the old contract. If that's on the day that the renewal starts, give the renewal no reading of that day, since it could be of either odometer.
 
@@ -109,8 +113,10 @@ Of refusals, settling and closing:
   - A reading in an old contract from after its renewal's start, or one in the renewal on its first day if the old contract has a replacement on that day.
   - Rewrites that are out of order or have the wrong number of months left, or a rewrite or a closing from after the review.
   - A pool that doesn't balance, or a contract whose bills, as the file now gives them, don't add up to the price that its plan gives.
+  - A rewrite whose monthly charge, or whose `price` if it has one, doesn't follow from the bills up to it.
   - A closing whose dates, figures or matches break the rules above.
 - Any other fleet is accepted, unless a projection is above its limit, or a new price or a catch-up could be.
+- No edit changes a settled price unnoticed. If a review accepts a contract that has a rewrite just as an earlier review reported it, `price` included, the bills up to that rewrite still add up to the reported price. If it's the last rewrite, the contract's plan still gives that price too.
 - `Fleet.settle` records exactly the rewrites that it reports, and changes nothing else, so a held car's contracts stay just as they were. If it's refused, it changes nothing. Settling again on the same date, with the same holds, is accepted, and bills nothing.
 - `Fleet.close` succeeds exactly when a review on its date would, the car has an open contract, and the earliest of those has the dates and readings that it needs and is within the limits. It records the closing that it reports, and matches all the kilometers that it can, in the list's order. Other contracts only gain those matches. If it's refused, it changes nothing.
 - The `review` command and `close --preview` only read files. `settle` and `close` print their reports only once their update of the file has succeeded.
@@ -118,7 +124,8 @@ Of refusals, settling and closing:
 
 ### Where the proofs stop
 - They take the fleet's records as true, and suppose that the garage billed what those say, and that the computer's clock is right. So these slips aren't caught, and can give a wrong bill:
-  - **An edit to an open contract's signed `monthly_charge` or `term`,** if it was only rewritten once all its months were billed. Past bills are worked out from those fields, so they seem to change too (bug 2).
+  - An edit within the limit on older files, above, or one that changes a rewrite's own record to match.
+  - An edit that changes no settled price but moves the projection, such as starting the term a few days earlier.
   - A wrong or deleted reading, or a wrong `start_odometer_km`, that breaks none of the rules above. A renewal is only checked while the old contract is there, under the same `car`.
   - Restoring an older copy of the file, deleting a contract's last rewrites while its pool still balances, or deleting a closing that has no match and no early renewal. Those are billed again. A match that's undone by hand on both sides can be made again.
 - They're about calls that return. Overflow and indexes are checked at run time, where a failure stops the command before it saves.

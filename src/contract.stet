@@ -3,7 +3,7 @@ import time { Date }
 import ./closing { Closing }
 import ./odometer { Reading }
 import ./plan { Adjustment, Plan }
-import ./term { MonthsLeft, Term }
+import ./term { Months, MonthsLeft, Term }
 import ./units { Km, Money, Price, SignedKm, SignedPrice }
 
 pub type Hundredths = Decimal(2)
@@ -34,6 +34,7 @@ pub data Rewrite {
   catch_up: SignedPrice,  // Billed once. It's a refund if it's negative.
   monthly_charge: Price,
   months_left: MonthsLeft,  // The months that hadn't been billed yet, and so take the new charge.
+  price: Price? = none,     // The whole term's, as it was settled. Older files don't have it.
 }
 
 // A rewrite, with the figures that explain it. The prices are for the whole term.
@@ -110,11 +111,16 @@ internal fn Contract.agreed_price(self) -> Money {
   for at, rewrite in @rewrites {
     invariant charge == (@rewrites[..at].last()?.monthly_charge else @monthly_charge)
 
-    total += rewrite.catch_up + (rewrite.monthly_charge - charge) * rewrite.months_left
+    total += rewrite.price_change(charge)
     charge = rewrite.monthly_charge
   }
 
   total
+}
+
+// What the rewrite adds to the term's bills, if it takes the place of this monthly charge.
+fn Rewrite.price_change(self, replaced_charge: Price) -> Money {
+  @catch_up + (@monthly_charge - replaced_charge) * @months_left
 }
 
 // All that's billed up to and including this date, which can't be before the last rewrite.
@@ -202,7 +208,16 @@ internal fn Contract.reprice(
   catch_up = SignedPrice.of(new_price - billed - monthly_charge * months_left)
     else fail PriceTooLarge {}
 
-  rewrite = Rewrite { date, distance_km: km, pooled_km, catch_up, monthly_charge, months_left }
+  rewrite = Rewrite {
+    date,
+    distance_km: km,
+    pooled_km,
+    catch_up,
+    monthly_charge,
+    months_left,
+    price: new_price,
+  }
+
   Repricing { rewrite, adjustment, old_price, new_price }
 }
 
@@ -217,6 +232,7 @@ pub spec fn Contract.is_priced_by(self, plan: Plan, repricing: Repricing) -> Boo
   Repricing { rewrite, adjustment, old_price, new_price } = repricing
   km = rewrite.distance_km
   new_price.units == @cents_due(plan, km, rewrite.pooled_km)
+    and rewrite.price == new_price
     and rewrite.monthly_charge.units == new_price.units / @term.months
     and old_price.units == @cents_billed_in_all(@rewrites)
     and adjustment.extra_services == plan.service.extra_visits(@term.months, @distance_km, km)
@@ -251,10 +267,44 @@ pub spec fn Contract.can_refund(self, rewrite: Rewrite) -> Bool {
 // Whether the signed figures and this plan still give the price that was settled. If one of them
 // has been edited since, repricing from the start would bill settled distance again.
 pub fn Contract.matches_settled_price(self, plan: Plan) -> Bool {
-  claim result == (@cents_billed_in_all(@rewrites) == @cents_due(plan, @agreed_km(), @pooled_km()))
+  claim result
+    == (@has_settled_bills()
+      and @cents_billed_in_all(@rewrites) == @cents_due(plan, @agreed_km(), @pooled_km()))
 
-  @agreed_price()
-    == @adjusted_price(plan.adjustment(@term.months, @distance_km, @agreed_km(), @pooled_km()))
+  @matches_rewrites()
+    and @agreed_price()
+      == @adjusted_price(plan.adjustment(@term.months, @distance_km, @agreed_km(), @pooled_km()))
+}
+
+// The bills are worked out from the signed figures too, so an edit can move them along with the
+// plan's price. Only what the rewrites recorded shows that. If one has no price, its monthly charge
+// still gives that to within a cent a month.
+fn Contract.matches_rewrites(self) -> Bool {
+  claim result == @has_settled_bills()
+
+  var total: Money = @monthly_charge * @term.months, charge = @monthly_charge
+  for at, rewrite in @rewrites {
+    invariant charge == (@rewrites[..at].last()?.monthly_charge else @monthly_charge)
+    invariant total.units == @cents_billed_in_all(@rewrites[..at])
+
+    total += rewrite.price_change(charge)
+    charge = rewrite.monthly_charge
+    if rewrite.price is some(price) and price != total { return false }
+    if charge != total.div(@term.months, :down) { return false }
+  }
+
+  true
+}
+
+// As each rewrite left them, the bills add up to its price, and give its monthly charge.
+pub spec fn Contract.has_settled_bills(self) -> Bool {
+  every at, rewrite in @rewrites {
+    rewrite.is_for(@cents_billed_in_all(@rewrites[..at + 1]), @term.months)
+  }
+}
+
+spec fn Rewrite.is_for(self, cents: Int, months: Months) -> Bool {
+  @monthly_charge.units == cents / months and if @price is some(price) { price.units == cents }
 }
 
 // Credits at list prices can outweigh a discounted contract, which then costs nothing.

@@ -1,6 +1,6 @@
 // Tests of editing a contract or its plan after a settlement.
 import ./contract { Band }
-import ./fleet { Fleet }
+import ./fleet { BadContract, Fleet }
 import ./helpers { day, sedan, signed }
 import ./odometer { Reading }
 import ./term { Term }
@@ -68,4 +68,60 @@ test "whenever a contract was settled, an edit leaves its price alone or is refu
   apply(edit taxis, other_change else change)
   _ = taxis.review(day("2030-01-01"), held: ["a"]) catch _ { return }
   expect taxis.contracts[0].price() == price
+}
+
+// Leaves the fleet as it would have been saved before a rewrite had its price.
+fn forget_prices(edit taxis: Fleet) {
+  for edit rewrite in taxis.contracts[0].rewrites { rewrite.price = none }
+}
+
+test "an older file is settled just as a new one is" (settlements: [Settlement; 3], km: u16) {
+  var taxis = settled(settlements)
+  last = taxis.contracts[0].readings[2]
+  taxis.contracts[0].readings = [Reading { date: day("2025-06-01"), km }]
+
+  var older = copy taxis
+  forget_prices(edit older)
+  expect older.settle(last.date) == taxis.settle(last.date)
+  expect older.settle(last.date)[0].repricing is none
+}
+
+test "in an older file, a new monthly charge is always refused" (
+  first: Settlement,
+  second: Settlement?,
+  cents: u16,
+) {
+  var taxis = if second is some(next) { settled([first, next]) } else { settled([first]) }
+  forget_prices(edit taxis)
+  if taxis.contracts[0].rewrites.is_empty() or cents == 30_000 { return }
+
+  taxis.contracts[0].monthly_charge = Money(0.01) * Int(cents)
+  expect taxis.review(day("2030-01-01")) fails BadContract { problem: :edited_since_settled, .. }
+}
+
+// Rewritten to 146,000 km on 2026-01-01, and then back to what was signed.
+fn back_to_signed() -> Fleet {
+  var taxis = settled([])
+  for (date, km) in [(day("2026-01-01"), 73_000), (day("2027-01-01"), 100_000)] {
+    taxis.contracts[0].readings.push(Reading { date, km })
+    _ = taxis.settle(date)
+  }
+
+  expect taxis.contracts[0].rewrites.map(rewrite => rewrite.price) == [10_650, 7200]
+  taxis
+}
+
+test "in an older file, an earlier rewrite shows an edit that the last one can't" {
+  var taxis = back_to_signed()
+  forget_prices(edit taxis)
+  apply(edit taxis, :months_to_the_end(36))
+  expect taxis.review(day("2027-01-01")) fails BadContract { problem: :edited_since_settled, .. }
+}
+
+test "a rate that the contract's price no longer depends on may be changed" {
+  var taxis = back_to_signed()
+  if each(false, true) { forget_prices(edit taxis) }
+  apply(edit taxis, :excess_rate(6))
+  expect taxis.review(day("2027-01-01"))[0].repricing is none
+  expect taxis.contracts[0].price() == 7200
 }

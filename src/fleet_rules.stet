@@ -24,7 +24,8 @@ spec fn Fleet.is_up_to_date(self, contract: Contract, date: Date, held: [Text]) 
 pub spec fn Fleet.can_review(self, contract: Contract) -> Bool {
   opaque
   plan = @plans.get(contract.plan) else return false
-  contract.cents_billed_in_all(contract.rewrites)
+  contract.has_settled_bills()
+    and contract.cents_billed_in_all(contract.rewrites)
       == contract.cents_due(plan, contract.agreed_km(), contract.pooled_km())
     and odometer.are_sound(contract.term.start, contract.start_odometer_km, contract.readings)
     and if contract.closing is some(recorded) { closing.is_due(recorded, contract, plan) }

@@ -47,9 +47,9 @@ test "the JSON report keeps the names that other programs read" with scenarios {
     expect printed.starts_with(
       `[{"car":"TX-101","agreed_km":100000,"projected_km":146000,"repricing":{"rewrite":{`
         + `"date":"2026-01-01","distance_km":146000,"pooled_km":27000,"catch_up":1137.50,`
-        + `"monthly_charge":387.50,"months_left":11},"adjustment":{"extra_services":3,`
-        + `"extra_tire_changes":1,"charged_km":19000,"amount":2100.00},"old_price":7200.00,`
-        + `"new_price":9300.00}},`
+        + `"monthly_charge":387.50,"months_left":11,"price":9300.00},"adjustment":{`
+        + `"extra_services":3,"extra_tire_changes":1,"charged_km":19000,"amount":2100.00},`
+        + `"old_price":7200.00,"new_price":9300.00}},`
     )
     expect printed.ends_with(`"projected_km":104000},{"car":"TX-104","agreed_km":180000}]` + "\n")
   })

@@ -924,3 +924,36 @@ test "what was signed can't be changed after a settlement with no months left" w
     expect saved_fleet() == taxis
   })
 }
+
+test "an option that's given twice is named, and nothing changes" with scenarios {
+  two_cars = "close --car TX-101 --car TX-102 --on 2026-01-01 --ended 2026-01-01"
+  (command, option) = each(
+    (two_cars, "--car"),
+    ("{two_cars} --preview", "--car"),
+    ("close --car TX-103 --car TX-103 --on 2026-01-01 --ended 2026-01-01", "--car"),
+    ("close --car TX-103 --on 2026-01-01 --ended 2025-06-01 --ended 2026-01-01", "--ended"),
+    ("close --car TX-103 --on 2026-01-01 --ended 2026-01-01 --on 2026-01-01", "--on"),
+    ("settle --on 2026-01-01 --on 2026-11-01", "--on"),
+    ("review --on=2026-01-01 --on 2026-01-01", "--on"),
+  )
+  with_example(() => {
+    set_clock(moment("2027-01-09T12:00:00Z"))
+    expect run_command("{command} fleet.json")
+      == CommandResult { exit_code: 2, stderr: "mileage: {option} was given twice (see --help)\n" }
+    expect read_file("fleet.json") == example
+  })
+}
+
+test "a hold or a flag may be given twice" with scenarios {
+  (command, repeated) = each(
+    ("review fleet.json --on 2026-01-01", "--hold TX-103"),
+    ("review fleet.json --on 2026-01-01", "--json"),
+    (close_example, "--preview"),
+    ("{close_example} --preview", "--json"),
+  )
+  with_example(() => {
+    once = run_command("{command} {repeated}")
+    expect once.exit_code == 0 and run_command("{command} {repeated} {repeated}") == once
+    expect read_file("fleet.json") == example
+  })
+}

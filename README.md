@@ -17,7 +17,7 @@ Build it with `stet build`, which writes tmp/main.
 
 TX-101 is heading 46,000 km over, and TX-102's unused distance covers 27,000 of that. The other 19,000 km, three services and a tire change add 2,100 to its 7,200 contract. That makes 387.50 a month, and 87.50 to catch up on each of the 13 months already billed. A negative catch-up is a refund. The columns pooled, services and tires count from the contract as it was signed.
 
-`review` changes nothing. `settle` takes the same arguments and prints the same report, and it also records the rewrites in the file, so that they aren't billed again. `--json` prints the findings as JSON, with the old and new prices. The exit code is 1 if the fleet, a hold or a closing is refused, 2 for a wrong command line, a settlement or closing dated after tomorrow or a file that can't be read or saved, and 3 if the report couldn't be printed.
+`review` changes nothing. `settle` takes the same arguments and prints the same report, and it also records the rewrites in the file, so that they aren't billed again. `--json` prints the findings as JSON, with the old and new prices. The exit code is 1 if the fleet, a hold or a closing is refused, 2 for a wrong command line, a settlement or closing dated after tomorrow or a file that can't be read or saved, and 3 if the report couldn't be printed. Giving `--car`, `--on` or `--ended` more than once is a wrong command line, even with the same value.
 
 `settle` refuses a date that's more than one day after today's in UTC, by the computer's clock, and leaves the file alone. The extra day is for garages east of Greenwich. **A slip to another past date can't be told from a late settlement,** so it's settled as typed. `review` takes any date, so use it to check a settlement first, or to look ahead.
 
@@ -135,7 +135,7 @@ Of refusals, settling and closing:
 - Reading the file, with its limits and unknown fields, and that the command passes its fleet and options to the library and saves the result.
 - That `settle` and `close` take every date up to tomorrow, and leave the file alone when they refuse a later one.
 - That a preview gives what the closing would, and that a closing lists its rebates in the list's order.
-- The reports, the exit codes, and which contract and reason a refusal names.
+- The reports, the exit codes, that a repeated option is refused, and which contract and reason a refusal names.
 - That the standard library's white space is the characters that Unicode lists.
 - That the file survives crashes and simultaneous runs, and that a failed save is warned of.
 - Which car gets a pool's odd kilometer, and that the other cars' findings are just what they'd be with the held ones out of the fleet.

@@ -171,7 +171,7 @@ fn main() -> u8 {
   claim never uses Stdout except [io.write_stdout, cli.read, cli.report]
   claim before io.write_stdout(_) { run returned _ }
 
-  command = cli.read<Command>("mileage") catch e { return cli.report(e) }
+  command = cli.read<Command>("mileage", reject_repeats: true) catch e { return cli.report(e) }
   output = run(command) catch e {
     exit_code: u8 = if e is io.Error(_) | UnconfirmedSave(_) | FutureDate(_) { 2 } else { 1 }
     return report_error(exit_code, "{e}")

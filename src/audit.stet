@@ -298,6 +298,8 @@ fn check_renewals(contracts: [Contract]) {
   in_order = contracts.sorted_by(contract => (contract.car[..], contract.term.start))
   proof neighbors_are_renewals(contracts, in_order)
   for at in 1..in_order.size {
+    invariant every i in 1..at { i >= in_order.size or connects(in_order[i - 1], in_order[i]) }
+
     if in_order[at - 1].car == in_order[at].car { check_handover(in_order[at - 1], in_order[at]) }
   }
 }

@@ -128,6 +128,16 @@ pub proof fn no_edit_changes_a_settled_price(
     every finding in original.review(date, held) {
       every contract in edited.contracts { edited.keeps_price(contract, finding) }
     }
+  } by {
+    findings = original.review(date, held)
+    prove every i in 0..findings.size {
+      if findings[i].repricing is some(repricing) { repricing.rewrite.price == repricing.new_price }
+    } by {
+      prove original.follows_plan(original.contracts[i], findings[i])
+    }
+
+    prove every contract in edited.contracts { edited.can_review(contract) }
+    prove every contract in edited.contracts { contract.has_settled_bills() }
   }
 }
 

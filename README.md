@@ -73,7 +73,7 @@ Start from [examples/fleet.json](examples/fleet.json). Distances are whole kilom
 
 **An edit that changes a settled price is refused,** whether it's to the `term`, to the other signed figures or to the plan. Undo it, and give new prices a new plan.
 
-**Older files have a limit.** A rewrite that was saved without a `price` only shows it through its monthly charge. So an edit gets through if the edited price, divided by the edited months, still gives the monthly charge of each of the contract's rewrites. For example, if a rewrite left the price as it was signed, the `term` can be changed so long as its end stays the same. The limit ends with the contract's next rewrite. If an older file was settled or closed again after an edit that's now refused, undo the edit, delete the rewrites and closings that followed from it, and reverse their bills.
+**Older files have a limit.** A rewrite that was saved without a `price` only shows it through its monthly charge. So an edit can get through if the edited price, divided by the edited months, still gives the monthly charge of each of the contract's rewrites. For example, if a rewrite left the price as it was signed, a new `term` with the same end may not be noticed. The limit ends with the contract's next rewrite. If an older file was settled or closed again after an edit that's now refused, undo the edit, delete the rewrites and closings that followed from it, and reverse their bills.
 
 **To renew a contract,** add another for the same car. Before the renewal's first reading, give the old contract a closing reading, dated from the day that it ends to the day that the renewal starts. The renewal's `start_odometer_km` has to follow from that. Readings from after the renewal's start go in the renewal, and one that's in the old contract is refused as soon as the renewal is entered. If the odometer is replaced between the two terms, record that in the old contract. If that's on the day that the renewal starts, give the renewal no reading of that day, since it could be of either odometer.
 
@@ -116,7 +116,7 @@ Of refusals, settling and closing:
   - A rewrite whose monthly charge, or whose `price` if it has one, doesn't follow from the bills up to it.
   - A closing whose dates, figures or matches break the rules above.
 - Any other fleet is accepted, unless a projection is above its limit, or a new price or a catch-up could be.
-- No edit changes a settled price unnoticed. If a review accepts a contract that has a rewrite just as an earlier review reported it, `price` included, the bills up to that rewrite still add up to the reported price. If it's the last rewrite, the contract's plan still gives that price too.
+- No edit changes a settled price unnoticed, while its rewrite is left as it is and has a `price`. If a review accepts a contract that has a rewrite just as an earlier review reported it, the bills up to that rewrite still add up to the reported price. If it's the last rewrite, the contract's plan still gives that price too.
 - `Fleet.settle` records exactly the rewrites that it reports, and changes nothing else, so a held car's contracts stay just as they were. If it's refused, it changes nothing. Settling again on the same date, with the same holds, is accepted, and bills nothing.
 - `Fleet.close` succeeds exactly when a review on its date would, the car has an open contract, and the earliest of those has the dates and readings that it needs and is within the limits. It records the closing that it reports, and matches all the kilometers that it can, in the list's order. Other contracts only gain those matches. If it's refused, it changes nothing.
 - The `review` command and `close --preview` only read files. `settle` and `close` print their reports only once their update of the file has succeeded.
@@ -138,5 +138,6 @@ Of refusals, settling and closing:
 - The reports, the exit codes, that a repeated option is refused, and which contract and reason a refusal names.
 - That the standard library's white space is the characters that Unicode lists.
 - That the file survives crashes and simultaneous runs, and that a failed save is warned of.
+- That an older file is settled just as a new one is, and the two ways to renew a contract that was closed on a late reading.
 - Which car gets a pool's odd kilometer, and that the other cars' findings are just what they'd be with the held ones out of the fleet.
 - Whole terms on two plans, with holds, early sales, final bills and rebates, against a separate month-by-month bookkeeper. That checks the rules that the claims state, as well as the code.

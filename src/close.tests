@@ -2,8 +2,7 @@
 import ./closing { Figures }
 import ./contract { Contract }
 import ./fleet { BadContract, CannotClose, Fleet, Statement }
-import ./helpers { close, day, example_fleet, settled_example }
-import ./odometer { Reading }
+import ./helpers { close, day, example_fleet, reading, settled_example }
 import ./term { Term }
 
 // The months used, distance driven, final price, amount billed and final bill.
@@ -21,7 +20,7 @@ test "a car that's sold pays for the months that it used" {
     (52_000, "2026-01-02", "13 52000 3900.00 3900.00 0.00"),
   )
   var taxis = example_fleet()
-  taxis.contracts[2].readings = [Reading { date: day(date), km }]
+  taxis.contracts[2].readings = [reading(date, km)]
   expect summary(close(edit taxis, "TX-103", date, date)) == expected
 }
 
@@ -86,12 +85,12 @@ test "a closed contract's unused distance isn't pooled in later reviews" {
 
 test "the open contract that starts first is closed, wherever it is in the list" {
   var taxis = example_fleet()
-  taxis.contracts[2].readings.push(Reading { date: day("2027-01-01"), km: 104_000 })
+  taxis.contracts[2].readings.push(reading("2027-01-01", 104_000))
   taxis.contracts.insert(each(0, 4), Contract {
     ..taxis.contracts[2],
     term: Term { start: day("2027-01-01"), months: 12 },
     start_odometer_km: 104_000,
-    readings: [Reading { date: day("2028-01-01"), km: 204_000 }],
+    readings: [reading("2028-01-01", 204_000)],
   })
 
   expect close(edit taxis, "TX-103", "2028-01-01").term.start == day("2025-01-01")
@@ -123,7 +122,7 @@ test "an edit that would change a closing's figures is refused" {
   edit closing = contract.closing else panic("it was just closed")
   match each(0..=15) {
     0 => contract.readings[0].km = 49_500
-    1 => contract.readings.push(Reading { date: day("2026-02-01"), km: each(48_500, 52_000) })
+    1 => contract.readings.push(reading("2026-02-01", each(48_500, 52_000)))
     2 => contract.readings.clear()
     3 => contract.start_odometer_km = 12_001
     4 => contract.monthly_charge = 301
@@ -148,19 +147,19 @@ test "an edit that would change a closing's figures is refused" {
 
 test "an edit that leaves the figures as they are is accepted" {
   var taxis = with_one_closed()
-  taxis.contracts[1].readings.push(Reading { date: day("2025-06-01"), km: 30_000 })
+  taxis.contracts[1].readings.push(reading("2025-06-01", 30_000))
   taxis.plans["sedan"].excess_per_km = 0.06
   expect taxis.review(day("2026-06-01"))[1].closed_on is not none
 }
 
 test "after a whole term, a reading is only refused if it changes the distance" {
   var taxis = example_fleet()
-  taxis.contracts[2].readings.push(Reading { date: day("2027-01-03"), km: 125_400 })
+  taxis.contracts[2].readings.push(reading("2027-01-03", 125_400))
   expect close(edit taxis, "TX-103", "2027-01-05").closing.figures.driven_km == 125_000
 
-  taxis.contracts[2].readings.push(Reading { date: day("2027-02-01"), km: 130_000 })
+  taxis.contracts[2].readings.push(reading("2027-02-01", 130_000))
   expect taxis.review(day("2027-02-01"))[2].closed_on is not none
-  taxis.contracts[2].readings.push(Reading { date: day("2027-01-01"), km: 125_001 })
+  taxis.contracts[2].readings.push(reading("2027-01-01", 125_001))
   expect taxis.review(day("2027-02-01")) fails BadContract { problem: :edited_since_closed, .. }
 }
 

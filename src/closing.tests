@@ -1,5 +1,4 @@
-import ./helpers { day, halfway, sedan, signed, van }
-import ./odometer { Reading }
+import ./helpers { day, halfway, reading, sedan, signed, van }
 
 fn figures_of(contract: Contract, date: Text, early_end: Text?, plan: Plan = sedan()) -> Figures {
   milestones =
@@ -8,10 +7,7 @@ fn figures_of(contract: Contract, date: Text, early_end: Text?, plan: Plan = sed
 }
 
 fn read_on(readings: [(Text, Km)]) -> Contract {
-  Contract {
-    ..signed("a"),
-    readings: readings.map(((date, km)) => Reading { date: day(date), km }),
-  }
+  Contract { ..signed("a"), readings: readings.map(((date, km)) => reading(date, km)) }
 }
 
 test "an early end inside the scaled band pays for just the months used" {
@@ -81,7 +77,7 @@ test "an early end has to be inside the term, by the closing, and on the last re
 
 test "a distance or a final price above its limit is refused" {
   var far = halfway("a", 1)
-  far.readings.push(Reading { date: day("2025-06-01"), km: 9_999_999, new_odometer_km: 0 })
+  far.readings.push(reading("2025-06-01", 9_999_999, 0))
   expect figures_of(far, "2026-01-01", "2026-01-01") fails :distance_too_large
 
   dear = Contract { ..halfway("a", 50_000), monthly_charge: 100_000_000 }

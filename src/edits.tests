@@ -1,7 +1,7 @@
 // Tests of editing a contract or its plan after a settlement.
 import ./contract { Band }
 import ./fleet { BadContract, Fleet }
-import ./helpers { day, sedan, signed }
+import ./helpers { day, fleet_of, reading, signed }
 import ./odometer { Reading }
 import ./term { Term }
 import ./units { FineMoney, Money }
@@ -23,7 +23,7 @@ type Edit =
   | excess_rate(cents: u8)
 
 fn settled(settlements: [Settlement]) -> Fleet {
-  var taxis = Fleet { plans: Map.of_pairs([("sedan", sedan())]), contracts: [signed("a")] }
+  var taxis = fleet_of([signed("a")])
   taxis.contracts[0].band = Band { under_percent: 0, over_percent: 0 }
 
   var date = day("2025-01-01"), km = 0
@@ -78,7 +78,7 @@ fn forget_prices(edit taxis: Fleet) {
 test "an older file is settled just as a new one is" (settlements: [Settlement; 3], km: u16) {
   var taxis = settled(settlements)
   last = taxis.contracts[0].readings[2]
-  taxis.contracts[0].readings = [Reading { date: day("2025-06-01"), km }]
+  taxis.contracts[0].readings = [reading("2025-06-01", km)]
 
   var older = copy taxis
   forget_prices(edit older)
@@ -102,9 +102,9 @@ test "in an older file, a new monthly charge is always refused" (
 // Rewritten to 146,000 km on 2026-01-01, and then back to what was signed.
 fn back_to_signed() -> Fleet {
   var taxis = settled([])
-  for (date, km) in [(day("2026-01-01"), 73_000), (day("2027-01-01"), 100_000)] {
-    taxis.contracts[0].readings.push(Reading { date, km })
-    _ = taxis.settle(date)
+  for (date, km) in [("2026-01-01", 73_000), ("2027-01-01", 100_000)] {
+    taxis.contracts[0].readings.push(reading(date, km))
+    _ = taxis.settle(day(date))
   }
 
   expect taxis.contracts[0].rewrites.map(rewrite => rewrite.price) == [10_650, 7200]

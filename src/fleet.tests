@@ -1,9 +1,5 @@
-import ./helpers { day, days_after, halfway, sedan, signed, van }
+import ./helpers { day, days_after, fleet_of, halfway, reading, sedan, signed }
 import ./odometer { Reading }
-
-fn fleet_of(take contracts: List<Contract>) -> Fleet {
-  Fleet { plans: Map.of_pairs([("sedan", sedan())]), contracts }
-}
 
 fn review_halfway(take contracts: List<Contract>) -> List<Finding> {
   fleet_of(contracts).review(day("2026-01-01"))
@@ -43,9 +39,9 @@ test "a plan can ask for a longer history" {
 }
 
 test "a contract that can't be worked out is refused" {
-  expect review_halfway([signed("a"), Contract { ..signed("b"), plan: "van" }]) fails BadContract {
+  expect review_halfway([signed("a"), Contract { ..signed("b"), plan: "bus" }]) fails BadContract {
     car: "b",
-    problem: :unknown_plan("van"),
+    problem: :unknown_plan("bus"),
   }
 
   expect review_halfway([
@@ -74,7 +70,7 @@ test "settling again with no new readings changes nothing" {
 test "a car that gave its unused distance away pays if it drives it after all" {
   var fleet = fleet_of([halfway("a", 73_000, "city"), halfway("b", 36_500, "city")])
   _ = fleet.settle(day("2026-01-01"))
-  fleet.contracts[1].readings.push(Reading { date: day("2027-01-01"), km: 100_000 })
+  fleet.contracts[1].readings.push(reading("2027-01-01", 100_000))
 
   findings = fleet.settle(day("2027-01-01"))
   expect findings.map(finding => finding.repricing?.adjustment.charged_km) == [none, 27_000]
@@ -83,8 +79,8 @@ test "a car that gave its unused distance away pays if it drives it after all" {
 test "unused distance that was credited can't offset another car's excess as well" {
   var fleet = fleet_of([halfway("a", 50_000, "city"), halfway("b", 35_000, "city")])
   _ = fleet.settle(day("2026-01-01"))
-  fleet.contracts[0].readings.push(Reading { date: day("2027-01-01"), km: 150_000 })
-  fleet.contracts[1].readings.push(Reading { date: day("2027-01-01"), km: 60_000 })
+  fleet.contracts[0].readings.push(reading("2027-01-01", 150_000))
+  fleet.contracts[1].readings.push(reading("2027-01-01", 60_000))
 
   findings = fleet.settle(day("2027-01-01"))
   expect findings.map(finding => finding.repricing?.rewrite.pooled_km) == [10_000, -10_000]
@@ -105,8 +101,8 @@ test "an edit that would reprice settled distance is refused" {
 test "distance that only undoes an earlier charge or credit isn't pooled" {
   var fleet = fleet_of([halfway("a", 73_000, "city"), halfway("b", 50_000, "city")])
   _ = fleet.settle(day("2026-01-01"))
-  fleet.contracts[0].readings.push(Reading { date: day("2027-01-01"), km: 120_000 })
-  fleet.contracts[1].readings.push(Reading { date: day("2027-01-01"), km: 130_000 })
+  fleet.contracts[0].readings.push(reading("2027-01-01", 120_000))
+  fleet.contracts[1].readings.push(reading("2027-01-01", 130_000))
 
   findings = fleet.settle(day("2027-01-01"))
   expect findings.map(finding => finding.repricing?.rewrite.pooled_km) == [0, 0]
@@ -115,8 +111,8 @@ test "distance that only undoes an earlier charge or credit isn't pooled" {
   // The same the other way around: b's credit is taken back, and a gets none of that distance.
   fleet = fleet_of([halfway("a", 50_000, "city"), halfway("b", 30_000, "city")])
   _ = fleet.settle(day("2026-01-01"))
-  fleet.contracts[0].readings.push(Reading { date: day("2027-01-01"), km: 80_000 })
-  fleet.contracts[1].readings.push(Reading { date: day("2027-01-01"), km: 85_000 })
+  fleet.contracts[0].readings.push(reading("2027-01-01", 80_000))
+  fleet.contracts[1].readings.push(reading("2027-01-01", 85_000))
   expect fleet.settle(day("2027-01-01")).map(finding => finding.repricing?.rewrite.catch_up)
     == [-650, 1150]
 }
@@ -127,7 +123,6 @@ test "each contract takes its prices and its shortest history from its own plan"
     halfway("b", 73_000),
     Contract { ..halfway("c", 73_000), plan: "patient" },
   ])
-  fleet.plans["van"] = van()
   fleet.plans["patient"] = Plan { ..sedan(), min_history_days: 366 }
 
   // The van pays 7,200 + 2 × 380 + 46,000 × 0.0725.
@@ -147,7 +142,7 @@ test "every reading of a long history counts, in either order" {
     })
   }
 
-  contract.readings.push(Reading { date: day("2027-01-01"), km: 1234 })
+  contract.readings.push(reading("2027-01-01", 1234))
   if each(false, true) { contract.readings.reverse() }
   expect fleet_of([contract]).review(day("2027-01-01"))[0].projected_km == 141_234
 }

@@ -1,3 +1,4 @@
+// The plans, contracts and fleets that the tests share.
 import json
 import time { Date }
 import ./contract { Band, Contract }
@@ -53,7 +54,11 @@ pub fn signed(car: Text, pool: Text? = none) -> Contract {
 
 // The same contract with a reading on 2026-01-01, which is halfway, so it projects to twice `km`.
 pub fn halfway(car: Text, km: Km, pool: Text? = none) -> Contract {
-  Contract { ..signed(car, pool), readings: [Reading { date: day("2026-01-01"), km }] }
+  Contract { ..signed(car, pool), readings: [reading("2026-01-01", km)] }
+}
+
+pub fn fleet_of(take contracts: List<Contract>) -> Fleet {
+  Fleet { plans: Map.of_pairs([("sedan", sedan()), ("van", van())]), contracts }
 }
 
 const example: Str = embed "../examples/fleet.json"

@@ -1,8 +1,7 @@
 // Tests of holding a car back from a settlement.
 import ./contract { Contract }
 import ./fleet { BadContract, Finding, Fleet }
-import ./helpers { close, day, example_fleet, halfway, sedan, settled_example, signed }
-import ./odometer { Reading }
+import ./helpers { close, day, example_fleet, fleet_of, halfway, reading, settled_example, signed }
 import ./units { SignedPrice }
 
 const new_year = day("2026-01-01")
@@ -53,8 +52,8 @@ test "cars that are held together offset each other when they're settled" {
 
 test "a held car keeps its earlier offset, and its rewritten distance" {
   var taxis = settled_example()
-  taxis.contracts[0].readings.push(Reading { date: day("2027-01-01"), km: 132_000 })
-  taxis.contracts[1].readings.push(Reading { date: day("2027-01-01"), km: 72_000 })
+  taxis.contracts[0].readings.push(reading("2027-01-01", 132_000))
+  taxis.contracts[1].readings.push(reading("2027-01-01", 72_000))
   findings = taxis.settle(day("2027-01-01"), held: ["TX-102"])
   expect (findings[1].agreed_km, findings[1].projected_km) == (73_000, 60_000)
   expect taxis.contracts.map(contract => contract.pooled_km()) == [27_000, -27_000, 0, 0]
@@ -63,10 +62,10 @@ test "a held car keeps its earlier offset, and its rewritten distance" {
 
 test "each of a held car's open contracts is held, and a closed one isn't" {
   var old_contract = signed("A"), renewal = Contract { ..signed("A"), start_odometer_km: 130_000 }
-  old_contract.readings.push(Reading { date: day("2027-01-01"), km: 130_000 })
+  old_contract.readings.push(reading("2027-01-01", 130_000))
   renewal.term.start = day("2027-01-01")
-  renewal.readings.push(Reading { date: day("2029-01-01"), km: 210_000 })
-  var taxis = Fleet { ..example_fleet(), contracts: [renewal, old_contract] }
+  renewal.readings.push(reading("2029-01-01", 210_000))
+  var taxis = fleet_of([renewal, old_contract])
 
   findings = taxis.settle(day("2029-01-01"), held: ["A"])
   expect findings.map(finding => finding.held) == [true, true]
@@ -122,8 +121,7 @@ type HalfwayKm = Int where 0 <= it <= 100_000
 data Car { km: HalfwayKm, pool: Pool?, is_held: Bool }
 
 test "the other cars are settled as if the held ones weren't in the fleet" (cars: [Car; 8]) {
-  var whole = Fleet { plans: Map.of_pairs([("sedan", sedan())]), contracts: [] }
-  var rest = copy whole, held = List<Text>()
+  var whole = fleet_of([]), rest = fleet_of([]), held = List<Text>()
   for at, car in cars {
     contract = halfway("car {at}", car.km, car.pool?.name)
     whole.contracts.push(contract)

@@ -4,7 +4,7 @@ import time { Date }
 import ./closing { Figures }
 import ./contract { Contract, Rewrite }
 import ./fleet { Fleet }
-import ./helpers { day, sedan, signed, van }
+import ./helpers { day, fleet_of, signed }
 import ./odometer { Reading }
 
 type Pool = city | airport
@@ -178,12 +178,9 @@ fn run_fleet(
   sales: [Sale?; 6] = [none; 6],
   holds: Holds = [[false; 6]; 24],
 ) {
-  var fleet = Fleet {
-    plans: Map.of_pairs([("sedan", sedan()), ("van", van())]),
-    contracts: List.filled_by(cars.size, at => {
-      Contract { ..signed("car {at}", cars[at].pool?.name), plan: cars[at].kind.name }
-    }),
-  }
+  var fleet = fleet_of(List.filled_by(cars.size, at => {
+    Contract { ..signed("car {at}", cars[at].pool?.name), plan: cars[at].kind.name }
+  }))
 
   var accounts = cars.map(car => Account { kind: car.kind }), dials = List.filled(cars.size, 0)
 

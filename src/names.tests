@@ -1,6 +1,5 @@
 // Tests of which names a car or a pool may have.
-import ./fleet { Fleet }
-import ./helpers { day, halfway, sedan }
+import ./helpers { day, fleet_of, halfway }
 
 // The characters with Unicode's property White_Space.
 const white_space: Text = "\t\n\u{b}\u{c}\r \u{85}\u{a0}\u{1680}\u{2000}\u{2001}\u{2002}\u{2003}"
@@ -11,14 +10,11 @@ const not_white_space: Str = "a-à車🚕\u{0}\u{1f}\u{180e}\u{200b}\u{2060}\u{f
 
 // Checks that both of the library's calls take this name if it's clean, and otherwise refuse it.
 fn check_name(name: Str, is_clean: Bool, is_pool: Bool, at: Int) {
-  var fleet = Fleet {
-    plans: Map.of_pairs([("sedan", sedan())]),
-    contracts: [
-      halfway("high", 73_000, "city"),
-      halfway("low", 36_500, "city"),
-      halfway("in band", 50_000),
-    ],
-  }
+  var fleet = fleet_of([
+    halfway("high", 73_000, "city"),
+    halfway("low", 36_500, "city"),
+    halfway("in band", 50_000),
+  ])
 
   if is_pool { fleet.contracts[at].pool = name } else { fleet.contracts[at].car = name }
   before = copy fleet

@@ -1,6 +1,5 @@
 import ./fleet { Fleet, Statement }
-import ./helpers { close, day, example_fleet, sedan, settled_example, signed }
-import ./odometer { Reading }
+import ./helpers { close, day, example_fleet, fleet_of, reading, sedan, settled_example, signed }
 import ./plan { Plan }
 import ./units { Km }
 
@@ -21,12 +20,7 @@ fn close_at_the_end(edit taxis: Fleet, cars: [Text]) -> List<Text> {
 
 // A contract that was signed for 100,000 km, and ends its term on `km`.
 fn finished(car: Text, km: Km, pool: Text? = "city", plan: Text = "sedan") -> Contract {
-  Contract { ..signed(car, pool), plan, readings: [Reading { date: day("2027-01-01"), km }] }
-}
-
-fn fleet_of(take contracts: List<Contract>) -> Fleet {
-  van = Plan { ..sedan(), excess_per_km: 0.08, unused_per_km: 0.05 }
-  Fleet { plans: Map.of_pairs([("sedan", sedan()), ("van", van)]), contracts }
+  Contract { ..signed(car, pool), plan, readings: [reading("2027-01-01", km)] }
 }
 
 fn six_cars() -> Fleet {
@@ -51,8 +45,8 @@ test "the rebate comes with whichever contract is closed second" {
 
 test "two cars that end on their signed distances cost what was signed" {
   var taxis = settled_example()
-  taxis.contracts[0].readings.push(Reading { date: day("2027-01-01"), km: 62_000 })
-  taxis.contracts[1].readings.push(Reading { date: day("2027-01-03"), km: 112_348 })
+  taxis.contracts[0].readings.push(reading("2027-01-01", 62_000))
+  taxis.contracts[1].readings.push(reading("2027-01-03", 112_348))
   expect summary(close(edit taxis, "TX-101", "2027-01-01")) == "6660.00 -2640.00"
   expect taxis.close("TX-102", day("2027-01-02")) fails fleet.CannotClose {
     obstacle: :no_final_reading(_),
@@ -84,10 +78,13 @@ test "matches go by the list's order, and not the order of closing" {
 
 test "a pair that would earn nothing isn't matched" {
   var taxis = fleet_of([
-    finished("V", 80_000, plan: "van"),
+    finished("V", 80_000, plan: "dear"),
     finished("A", 130_000),
-    finished("W", 115_000, plan: "van"),
+    finished("W", 115_000, plan: "dear"),
   ])
+
+  // Its credit is as high as the sedan's charge.
+  taxis.plans["dear"] = Plan { ..sedan(), excess_per_km: 0.08, unused_per_km: 0.05 }
   expect close_at_the_end(edit taxis, ["V", "A", "W"])
     == ["5950.00 -1250.00", "9600.00 2400.00", "8650.00 1450.00, 450.00 for 15000 with V"]
 }
@@ -125,7 +122,7 @@ test "a charged contract's rebates stop at its final price, and its kilometers s
 test "a car's contracts can be matched with each other, and are told apart by their starts" {
   var renewal = Contract { ..signed("A", "city"), start_odometer_km: 130_000 }
   renewal.term.start = day("2027-01-01")
-  renewal.readings.push(Reading { date: day("2029-01-01"), km: 210_000 })
+  renewal.readings.push(reading("2029-01-01", 210_000))
   var taxis = fleet_of([renewal, finished("A", 130_000)])
   _ = close(edit taxis, "A", "2029-01-01")
   expect close(edit taxis, "A", "2029-01-01").closing.rebates

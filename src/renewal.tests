@@ -1,7 +1,7 @@
 // Tests of a car that goes from one contract to the next.
 import ./contract { Contract }
 import ./fleet { Fleet }
-import ./helpers { close, day, example_fleet, reading, renewed_example, sedan, signed }
+import ./helpers { close, day, example_fleet, fleet_of, reading, renewed_example, signed }
 import ./odometer { Reading }
 import ./term { Term }
 import ./units { Km }
@@ -19,8 +19,7 @@ fn renewal(start: Text, start_odometer_km: Km, take readings: List<Reading>) -> 
 }
 
 fn projections(take contracts: List<Contract>) -> List<Km?> {
-  fleet = Fleet { plans: Map.of_pairs([("sedan", sedan())]), contracts }
-  fleet.review(day("2030-01-01")).map(finding => finding.projected_km)
+  fleet_of(contracts).review(day("2030-01-01")).map(finding => finding.projected_km)
 }
 
 test "a renewal that's copied with the old start can't charge the first term's distance again" {

@@ -1,3 +1,5 @@
+// Tests of the sums in one contract's final bill. Closing a contract in a fleet is tested in
+// fleet_close.tests.
 import ./helpers { day, halfway, reading, sedan, signed, van }
 
 fn figures_of(contract: Contract, date: Text, early_end: Text?, plan: Plan = sedan()) -> Figures {

@@ -1,3 +1,4 @@
+// Tests of `Fleet.review` and `Fleet.settle`.
 import ./helpers { day, days_after, fleet_of, halfway, reading, sedan, signed }
 import ./odometer { Reading }
 

@@ -287,7 +287,7 @@ fn city_car(kind: Kind, paces: [KmPerMonth; 6]) -> Car {
   Car { kind, pool: :city, seasons }
 }
 
-test "that holds when a pool's busy and idle cars keep changing places" {
+test "each car pays for its distance once, as a pool's busy and idle cars keep changing places" {
   kind = each(Kind.all)
   run_fleet(
     [
@@ -299,7 +299,7 @@ test "that holds when a pool's busy and idle cars keep changing places" {
   )
 }
 
-test "that holds when they're sold at different times" {
+test "the bills and rebates add up when a pool's cars are sold at different times" {
   kind = each(Kind.all)
   run_fleet(
     [
@@ -320,7 +320,7 @@ test "that holds when they're sold at different times" {
   )
 }
 
-test "that holds when they take turns to be held" {
+test "the bills add up when a pool's cars take turns to be held" {
   months_each = each(1, 3, 8)
   var holds = [[false; 6]; 24]
   for month in 0..24 { holds[month][month / months_each % 3] = true }
@@ -335,6 +335,6 @@ test "that holds when they take turns to be held" {
   )
 }
 
-test "that holds when a car's credits come to more than its price" {
+test "the bills add up when a car's credits come to more than its price" {
   run_fleet([city_car(:van, [0; 6]), city_car(:van, [7844, 0, 0, 0, 0, 0])], [false; 24])
 }

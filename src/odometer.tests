@@ -71,6 +71,6 @@ test "the distance is the sum of the legs, however often the odometer is replace
   check_legs(start_km, legs)
 }
 
-test "that holds for more distance than one odometer can show" {
+test "the distance is the sum of the legs, even if that's more than one odometer can show" {
   check_legs(0, List.filled(155, Leg { km: 64_605, then_fitted_km: none }))
 }

@@ -1,4 +1,5 @@
-// Tests of closing a contract in a fleet, and of the reviews that follow.
+// Tests of `Fleet.close`, and of the reviews that follow it. The sums in one contract's final bill
+// are tested in closing.tests.
 import ./closing { Figures }
 import ./contract { Contract }
 import ./fleet { BadContract, CannotClose, Fleet, Statement }

@@ -61,7 +61,7 @@ pub fn fleet_of(take contracts: List<Contract>) -> Fleet {
   Fleet { plans: Map.of_pairs([("sedan", sedan()), ("van", van())]), contracts }
 }
 
-const example: Str = embed "../examples/fleet.json"
+pub const example: Str = embed "../examples/fleet.json"
 
 // TX-101 to TX-104, in that order.
 pub fn example_fleet() -> Fleet { json.decode<Fleet>(example) }

@@ -1,43 +1,31 @@
 // These tests run the real main on a simulated machine.
 import server/scenarios {
-  CommandResult, check_all_or_nothing, check_concurrent, checkpoint, main_host, move_clock,
-  read_file, run_command, start_command, write_file,
+  CommandResult, check_all_or_nothing, check_concurrent, main_host, run_command, start_command,
+  write_file,
+}
+import ./command/machine {
+  check_no_command_accepts, close_example, example_bill, example_report, failure, moment,
+  saved_fleet, saved_text, set_clock, settle_example, settled_report, too_far_ahead, why_refused,
+  with_example, write_fleet,
 }
 import ./contract { Band, Contract }
-import ./helpers { day, days_after, halfway, reading, renewed_example, settled_example }
-import ./odometer { Reading }
-import ./term { Term }
-
-const example: Str = embed "../examples/fleet.json"
-
-const example_report = """
-  car     outcome    agreed km  projected  pooled  services  tires  catch-up  monthly  months left
-  TX-101  rewritten     100000     146000  +27000        +3     +1   1137.50   387.50           11
-  TX-102  rewritten     100000      73000  -27000        -2     -1   -487.50   262.50           11
-  TX-103  in band       100000     104000
-  TX-104  too early     180000
-
-  Rewritten: 2 of 4. Total catch-up: 650.00
-
-  """
-
-fn with_example(scene: fn()) {
-  scenarios.run(main, autostart: false, files: [("fleet.json", example)], scene)
+import ./helpers {
+  day, days_after, example, example_fleet, halfway, reading, renewed_example, settled_example,
 }
+import ./term { Term }
 
 test "review prints the rewrites, and leaves the file alone" with scenarios {
   with_example(() => {
     expect run_command("review fleet.json --on 2026-01-01")
       == CommandResult { stdout: example_report }
-    expect read_file("fleet.json") == example
+    expect saved_text() == example
   })
 }
 
 test "the JSON report has the library's findings" with scenarios {
   with_example(() => {
     printed = run_command("review fleet.json --on 2026-01-01 --json").stdout
-    expect json.decode<List<Finding>>(printed)
-      == json.decode<Fleet>(example).review(Date { year: 2026, month: 1, day: 1 })
+    expect json.decode<List<Finding>>(printed) == example_fleet().review(day("2026-01-01"))
   })
 }
 
@@ -55,71 +43,61 @@ test "the JSON report keeps the names that other programs read" with scenarios {
   })
 }
 
-// Reviews the example with a mistake in it, and returns the message that refuses it.
-fn refusal(right: Text, wrong: Text, original: Str = example) -> Text {
-  refusal_of(original.replace(right, wrong))
-}
-
-// Settling has to refuse the file in the same way as reviewing, and leave it alone.
-fn refusal_of(mistaken: Str) -> Text {
-  write_file("fleet.json", mistaken)
-  outcome = run_command("review fleet.json --on 2026-01-01")
-  expect outcome.exit_code == 1 and outcome.stdout == ""
-  expect run_command(settle_example) == outcome and read_file("fleet.json") == mistaken
-  outcome.stderr.trim_prefix("mileage: ").trim_end()
-}
-
 test "a mistake in the file is named" with scenarios {
   with_example(() => {
-    expect refusal("48500", "4850")
+    expect why_refused(example.replace("48500", "4850"))
       == "car TX-102: the odometer runs backward on 2026-01-01, with no replacement recorded"
-    expect refusal("TX-102", "TX-101") == "car TX-101: two of its contracts overlap"
-    expect refusal("new_odometer_km", "new_km")
+    expect why_refused(example.replace("TX-102", "TX-101"))
+      == "car TX-101: two of its contracts overlap"
+    expect why_refused(example.replace("new_odometer_km", "new_km"))
       == `"contracts[0].readings[0]": line 19: the name at column 46 isn't allowed here`
-    expect refusal("40000", "0") == `"plans.*.tires.every_km, line 5": must be at least 1`
-    expect refusal("345.50", "345.505")
+    expect why_refused(example.replace("40000", "0"))
+      == `"plans.*.tires.every_km, line 5": must be at least 1`
+    expect why_refused(example.replace("345.50", "345.505"))
       == `"contracts[3].monthly_charge": must have at most 2 digits after the point`
-    expect refusal("2025-12-15", "9999-12-15")
+    expect why_refused(example.replace("2025-12-15", "9999-12-15"))
       == `"contracts[3].term": the term has to end by the year 9999`
   })
 }
 
 test "a contract that can't be worked out is named" with scenarios {
   with_example(() => {
-    expect refusal(`"sedan": {`, `"van": {`) == "car TX-101: there's no plan named sedan"
-    expect refusal("2025-07-10", "2024-12-31")
+    expect why_refused(example.replace(`"sedan": {`, `"van": {`))
+      == "car TX-101: there's no plan named sedan"
+    expect why_refused(example.replace("2025-07-10", "2024-12-31"))
       == "car TX-101: the reading of 2024-12-31 is from before the contract's start"
-    expect refusal("2025-07-10", "2026-01-01")
+    expect why_refused(example.replace("2025-07-10", "2026-01-01"))
       == "car TX-101: the replacement on 2026-01-01 has to be that day's only reading"
-    expect refusal("52000", "5000000") == "car TX-103: the projection is above 9,999,999 km"
-    expect refusal("0.05", "60000")
+    expect why_refused(example.replace("52000", "5000000"))
+      == "car TX-103: the projection is above 9,999,999 km"
+    expect why_refused(example.replace("0.05", "60000"))
       == "car TX-101: the new price or the catch-up is above 1,000,000,000"
   })
 }
 
 test "a renewal that doesn't follow from the old contract is named" with scenarios {
-  var taxis = json.decode<Fleet>(example)
-  taxis.contracts[2].readings.push(Reading { date: day("2026-12-31"), km: 104_000 })
+  var taxis = example_fleet()
+  taxis.contracts[2].readings.push(reading("2026-12-31", 104_000))
   taxis.contracts.push(Contract {
     ..taxis.contracts[2],
     term: Term { start: day("2027-01-01"), months: 24 },
-    readings: [Reading { date: day("2027-06-01"), km: 125_000 }],
+    readings: [reading("2027-06-01", 125_000)],
   })
 
   renewed = json.encode(taxis)
   with_example(() => {
-    expect refusal("2026-12-31", "2026-12-30", renewed)
+    expect why_refused(renewed.replace("2026-12-31", "2026-12-30"))
       == "car TX-103: it's been renewed, so its contract that ends on 2027-01-01 needs a closing reading"
-    expect refusal("2026-12-31", "2027-01-02", renewed)
+    expect why_refused(renewed.replace("2026-12-31", "2027-01-02"))
       == "car TX-103: the reading of 2027-01-02 belongs in its renewal, and not in the old contract"
-    expect refusal("2026-12-31", "2027-01-01", renewed)
+    expect why_refused(renewed.replace("2026-12-31", "2027-01-01"))
       == "car TX-103: its start_odometer_km on 2027-01-01 doesn't follow from the old contract's readings"
   })
 }
 
 test "a second list of readings can't hide the first" with scenarios {
   with_example(() => {
-    expect refusal(`52000 }]`, `52000 }], "readings": []`)
+    expect why_refused(example.replace(`52000 }]`, `52000 }], "readings": []`))
       == `"contracts[2].readings": appears twice`
   })
 }
@@ -135,21 +113,21 @@ test "a number is read up to its limit, and no further" with scenarios {
   with_example(() => {
     write_file("fleet.json", example.replace(right, at_limit))
     expect run_command("review fleet.json --on 2026-01-01").exit_code == 0
-    expect refusal(right, too_large).ends_with(": must be {range}")
+    expect why_refused(example.replace(right, too_large)).ends_with(": must be {range}")
   })
 }
 
 test "an edit that contradicts a settlement is named" with scenarios {
   with_example(() => {
     _ = run_command(settle_example)
-    settled = read_file("fleet.json") else panic("it was just saved")
-    expect refusal("0.0500", "0.0600", settled)
+    settled = saved_text()
+    expect why_refused(settled.replace("0.0500", "0.0600"))
       == "car TX-101: its plan or its figures have changed since it was settled"
-    expect refusal(`"months_left": 11`, `"months_left": 12`, settled)
+    expect why_refused(settled.replace(`"months_left": 11`, `"months_left": 12`))
       == "car TX-101: the rewrite of 2026-01-01 is out of order, or doesn't fit the term"
-    expect refusal(`"pool": "city",`, "", settled)
+    expect why_refused(settled.replace(`"pool": "city",`, ""))
       == "car TX-101: it has pooled distance, so it has to stay in its pool"
-    expect refusal("-27000", "-28000", settled)
+    expect why_refused(settled.replace("-27000", "-28000"))
       == "pool city: what its cars have given and received differs by 1000 km"
   })
 }
@@ -157,41 +135,24 @@ test "an edit that contradicts a settlement is named" with scenarios {
 test "a missing file or date exits with 2" with scenarios {
   with_example(() => {
     expect run_command("{each("review", "settle")} x --on 2026-01-01")
-      == CommandResult { exit_code: 2, stderr: "mileage: \"x\": no such file or folder\n" }
+      == failure(2, "\"x\": no such file or folder")
     expect run_command("review fleet.json").exit_code == 2
     expect run_command("review fleet.json --on 2026-02-30").exit_code == 2
   })
 }
 
-const settled_report = """
-  car     outcome    agreed km  projected  pooled  services  tires  catch-up  monthly  months left
-  TX-101  in band       146000     146000
-  TX-102  in band        73000      73000
-  TX-103  in band       100000     104000
-  TX-104  too early     180000
-
-  Rewritten: 0 of 4. Total catch-up: 0.00
-
-  """
-
-const settle_example = "settle fleet.json --on 2026-01-01"
-
 test "settle bills once, and its file keeps the whole fleet" with scenarios {
-  var expected = json.decode<Fleet>(example)
-  _ = expected.settle(Date { year: 2026, month: 1, day: 1 })
   with_example(() => {
     expect run_command(settle_example) == CommandResult { stdout: example_report }
     expect run_command(settle_example) == CommandResult { stdout: settled_report }
-    expect read_file("fleet.json") is some(saved) and json.decode<Fleet>(saved) == expected
-    expect run_command("settle fleet.json --on 2025-12-31") == CommandResult {
-      exit_code: 1,
-      stderr: "mileage: car TX-101: it was settled on 2026-01-01, which is after this review\n",
-    }
+    expect saved_fleet() == settled_example()
+    expect run_command("settle fleet.json --on 2025-12-31")
+      == failure(1, "car TX-101: it was settled on 2026-01-01, which is after this review")
   })
 }
 
 test "every rewrite that's printed is saved, even if it moves no money" with scenarios {
-  var taxis = json.decode<Fleet>(example)
+  var taxis = example_fleet()
   taxis.contracts = List.filled_by(3, at => {
     // A car at 50,500 km and one at 49,500 offset each other, with no change in work.
     Contract {
@@ -205,17 +166,17 @@ test "every rewrite that's printed is saved, even if it moves no money" with sce
   with_example(() => {
     write_file("fleet.json", original)
     expect json.decode<List<Finding>>(run_command("{settle_example} --json").stdout) == findings
-    expect read_file("fleet.json") is some(saved) and json.decode<Fleet>(saved) == taxis
+    expect saved_fleet() == taxis
   })
 }
 
 test "a later settlement starts from the one in the file" with scenarios {
   with_example(() => {
     _ = run_command(settle_example)
-    var taxis = json.decode<Fleet>(read_file("fleet.json") else panic("it was just saved"))
-    taxis.contracts[0].readings.push(Reading { date: day("2027-01-01"), km: 132_000 })
-    taxis.contracts[1].readings.push(Reading { date: day("2027-01-01"), km: 72_000 })
-    write_file("fleet.json", json.encode(taxis))
+    var taxis = saved_fleet()
+    taxis.contracts[0].readings.push(reading("2027-01-01", 132_000))
+    taxis.contracts[1].readings.push(reading("2027-01-01", 72_000))
+    write_fleet(taxis)
 
     // TX-101 pays for 11,000 km more, 2 services and a tire change. TX-102 gives the other 13,000.
     expect run_command("settle fleet.json --on 2027-01-01").stdout == """
@@ -238,7 +199,7 @@ test "any fleet reads back as it was saved" (taxis: Fleet) {
 test "settle leaves the file alone if nothing is due" with scenarios {
   with_example(() => {
     expect run_command("settle fleet.json --on 2025-02-01").exit_code == 0
-    expect read_file("fleet.json") == example
+    expect saved_text() == example
   })
 }
 
@@ -264,7 +225,7 @@ test "a settlement whose last sync fails says that it may be in the file" with s
   with_example(() => {
     main_host().edit_disk(disk => disk.syncs_before_failure = 1)
     outcome = run_command(settle_example)
-    expect outcome.exit_code == 2 and outcome.stdout == "" and read_file("fleet.json") != example
+    expect outcome.exit_code == 2 and outcome.stdout == "" and saved_text() != example
     expect outcome.stderr
       == "mileage: the save failed, but the rewrites may be in the fleet's file, "
         + "so check it: \"fleet.json\": the system reported an error\n"
@@ -277,7 +238,7 @@ test "wherever the disk fails, a settlement that's in the file is reported or wa
     changes_that_work = each(0..12)
     main_host().edit_disk(disk => disk.failing_changes = [disk.changes_tried + changes_that_work])
     outcome = run_command(settle_example)
-    is_saved = read_file("fleet.json") != example
+    is_saved = saved_text() != example
     if outcome.exit_code == 0 {
       expect is_saved and outcome.stdout == example_report
     } else {
@@ -287,23 +248,11 @@ test "wherever the disk fails, a settlement that's in the file is reported or wa
   })
 }
 
-fn set_clock(now: Moment) { move_clock(now - Moment.from_ms(checkpoint().at)) }
-
-fn moment(text: Str) -> Moment { time.parse(text) else panic("a test has a bad time") }
-
-fn too_far_ahead(date: Str, today: Str) -> CommandResult {
-  CommandResult {
-    exit_code: 2,
-    stderr: "mileage: can't settle on {date}, which is more than a day after today, {today} in UTC\n",
-  }
-}
-
 test "a mistyped year isn't settled, so the right one still can be" with scenarios {
   with_example(() => {
-    set_clock(moment("2027-01-09T12:00:00Z"))
     expect run_command("settle fleet.json --on 2062-01-01{each("", " --json")}")
-      == too_far_ahead("2062-01-01", "2027-01-09")
-    expect read_file("fleet.json") == example
+      == too_far_ahead("settle", "2062-01-01")
+    expect saved_text() == example
     expect run_command(settle_example) == CommandResult { stdout: example_report }
   })
 }
@@ -311,9 +260,8 @@ test "a mistyped year isn't settled, so the right one still can be" with scenari
 test "settle takes tomorrow but not the day after, all day long" with scenarios {
   with_example(() => {
     set_clock(moment("2027-01-09T{each("00:00:00", "23:59:59")}Z"))
-    expect run_command("settle fleet.json --on 2027-01-11")
-      == too_far_ahead("2027-01-11", "2027-01-09")
-    expect read_file("fleet.json") == example
+    expect run_command("settle fleet.json --on 2027-01-11") == too_far_ahead("settle", "2027-01-11")
+    expect saved_text() == example
 
     printed = run_command("settle fleet.json --on 2027-01-10 --json").stdout
     expect json.decode<List<Finding>>(printed).map(finding => finding.repricing?.rewrite.catch_up)
@@ -335,23 +283,21 @@ test "whenever it's run, settle records any date up to tomorrow, and no later on
   with_example(() => {
     set_clock(today.start_of_day() + 1s * second)
     outcome = run_command("settle fleet.json --on {date}")
-    saved = read_file("fleet.json") else panic("nothing removes it")
     if days_ahead <= 1 {
       expect outcome.exit_code == 0
-      expect json.decode<Fleet>(saved).contracts[0].rewrites.map(rewrite => rewrite.date) == [date]
+      expect saved_fleet().contracts[0].rewrites.map(rewrite => rewrite.date) == [date]
     } else {
-      expect outcome == too_far_ahead("{date}", "{today}") and saved == example
+      expect outcome == too_far_ahead("settle", "{date}", "{today}") and saved_text() == example
     }
   })
 }
 
 test "review and the library still take any date" with scenarios {
   with_example(() => {
-    set_clock(moment("2027-01-09T12:00:00Z"))
     outcome = run_command("review fleet.json --on 2062-01-01")
     expect outcome.exit_code == 0 and outcome.stdout.ends_with("Total catch-up: 1200.00\n")
 
-    var taxis = json.decode<Fleet>(example)
+    var taxis = example_fleet()
     _ = taxis.settle(day("2062-01-01"))
     expect taxis.contracts[0].rewrites.map(rewrite => (rewrite.date, rewrite.catch_up))
       == [(day("2062-01-01"), 2100)]
@@ -373,7 +319,7 @@ fn with_pools(first: Str?, second: Str?) -> Text {
 const empty_pool = `car TX-101: its "pool" is empty, so leave "pool" out if the car has none`
 
 test "cars with a blank pool can't offset each other" with scenarios {
-  with_example(() => { expect refusal_of(with_pools(`""`, `""`)) == empty_pool })
+  with_example(() => { expect why_refused(with_pools(`""`, `""`)) == empty_pool })
 }
 
 test "a pool that's left out or null is no pool" with scenarios {
@@ -388,22 +334,22 @@ test "a pool that's left out or null is no pool" with scenarios {
 }
 
 test "a blank or padded car is named by its place in the list" with scenarios {
-  var taxis = json.decode<Fleet>(example)
+  var taxis = example_fleet()
   taxis.contracts.push(Contract { ..taxis.contracts[1], car: "TX-102 " })
   with_example(() => {
-    expect refusal_of(json.encode(taxis))
+    expect why_refused(json.encode(taxis))
       == `contract 5: its "car" is empty, or begins or ends with white space`
-    expect refusal("TX-101", "")
+    expect why_refused(example.replace("TX-101", ""))
       == `contract 1: its "car" is empty, or begins or ends with white space`
   })
 }
 
 test "a padded pool is named by its car, even one that's too early to project" with scenarios {
   (at, car) = each((1, "TX-102"), (3, "TX-104"))
-  var taxis = json.decode<Fleet>(example)
+  var taxis = example_fleet()
   taxis.contracts[at].pool = each("city ", "city\t", "city\u{a0}", " city")
   with_example(() => {
-    expect refusal_of(json.encode(taxis))
+    expect why_refused(json.encode(taxis))
       == "car {car}: its \"pool\" begins or ends with white space"
   })
 }
@@ -421,35 +367,25 @@ test "other names are compared exactly" with scenarios {
 test "a file that was settled with a blank pool is refused until that has a name" with scenarios {
   with_example(() => {
     _ = run_command(settle_example)
-    var taxis = json.decode<Fleet>(read_file("fleet.json") else panic("it was just saved"))
+    var taxis = saved_fleet()
     for at in 0..2 { taxis.contracts[at].pool = "" }
-    expect refusal_of(json.encode(taxis)) == empty_pool
+    expect why_refused(json.encode(taxis)) == empty_pool
 
     for at in 0..2 { taxis.contracts[at].pool = "north" }
-    write_file("fleet.json", json.encode(taxis))
+    write_fleet(taxis)
     expect run_command(settle_example) == CommandResult { stdout: settled_report }
-    expect read_file("fleet.json") == json.encode(taxis)
+    expect saved_text() == json.encode(taxis)
   })
 }
 
-const close_example = "close fleet.json --car TX-103 --on 2026-01-01 --ended 2026-01-01"
-
-const example_bill = """
-  car     ended       months used  driven km  final price   billed  final bill
-  TX-103  2026-01-01           12      52000      3600.00  3900.00     -300.00
-
-  No rebate.
-
-  """
-
 test "a preview prints the final bill, and close also saves it" with scenarios {
-  var expected = json.decode<Fleet>(example)
+  var expected = example_fleet()
   _ = expected.close("TX-103", day("2026-01-01"), day("2026-01-01"))
   with_example(() => {
     expect run_command("{close_example} --preview") == CommandResult { stdout: example_bill }
-    expect read_file("fleet.json") == example
+    expect saved_text() == example
     expect run_command(close_example) == CommandResult { stdout: example_bill }
-    expect read_file("fleet.json") is some(saved) and json.decode<Fleet>(saved) == expected
+    expect saved_fleet() == expected
   })
 }
 
@@ -459,7 +395,6 @@ fn close_in_march(car: Str) -> Text {
 
 test "a closing prints its rebates, and later commands start from it" with scenarios {
   with_example(() => {
-    set_clock(moment("2027-01-09T12:00:00Z"))
     _ = run_command(settle_example)
     _ = run_command(close_in_march("TX-102"))
     expect run_command(close_in_march("TX-101")).stdout == """
@@ -471,7 +406,7 @@ test "a closing prints its rebates, and later commands start from it" with scena
 
       """
 
-    closed = read_file("fleet.json")
+    closed = saved_text()
     expect run_command("settle fleet.json --on 2027-01-01").stdout == """
       car     outcome    agreed km  projected  pooled  services  tires  catch-up  monthly  months left
       TX-101  closed        146000
@@ -483,18 +418,17 @@ test "a closing prints its rebates, and later commands start from it" with scena
 
       """
     expect run_command("review fleet.json --on 2026-03-14")
-      == refused("car TX-101: it was closed on 2026-03-15, which is after this review")
+      == failure(1, "car TX-101: it was closed on 2026-03-15, which is after this review")
     for car in ["TX-101", "TX-102"] {
-      expect run_command(close_in_march(car)) == refused("car {car}: it has no open contract")
+      expect run_command(close_in_march(car)) == failure(1, "car {car}: it has no open contract")
     }
 
-    expect read_file("fleet.json") == closed
+    expect saved_text() == closed
   })
 }
 
 test "a closing's JSON keeps the names that other programs read" with scenarios {
   with_example(() => {
-    set_clock(moment("2027-01-09T12:00:00Z"))
     _ = run_command(settle_example)
     _ = run_command(close_in_march("TX-102"))
     expect run_command("{close_in_march("TX-101")} --json{each("", " --preview")}").stdout
@@ -507,10 +441,6 @@ test "a closing's JSON keeps the names that other programs read" with scenarios 
     expect run_command("review fleet.json --on 2026-03-15 --json").stdout
       .contains(`{"car":"TX-102","agreed_km":73000,"closed_on":"2026-03-15"}`)
   })
-}
-
-fn refused(message: Str) -> CommandResult {
-  CommandResult { exit_code: 1, stderr: "mileage: {message}\n" }
 }
 
 test "a closing that can't be made says why, and changes nothing" with scenarios {
@@ -534,10 +464,9 @@ test "a closing that can't be made says why, and changes nothing" with scenarios
     ("TX-999 --on 2026-01-01 --ended 2026-01-01", "TX-999: it has no open contract"),
   )
   with_example(() => {
-    set_clock(moment("2027-01-09T12:00:00Z"))
     expect run_command("close fleet.json --car {arguments}{each("", " --preview")}")
-      == refused("car {reason}")
-    expect read_file("fleet.json") == example
+      == failure(1, "car {reason}")
+    expect saved_text() == example
   })
 }
 
@@ -545,31 +474,27 @@ test "an edit that contradicts a closing is named" with scenarios {
   with_example(() => {
     _ = run_command(settle_example)
     for car in ["TX-102", "TX-101"] { _ = run_command(close_example.replace("TX-103", car)) }
-    closed = read_file("fleet.json") else panic("it was just saved")
-    expect refusal("48500", "49500", closed)
+    closed = saved_text()
+    expect why_refused(closed.replace("48500", "49500"))
       == "car TX-102: its plan, readings or figures have changed since it was closed"
-    expect refusal(`"ended_early": "2026`, `"ended_early": "2024`, closed)
+    expect why_refused(closed.replace(`"ended_early": "2026`, `"ended_early": "2024`))
       == "car TX-101: the closing of 2026-01-01 is before a rewrite, or doesn't fit the term"
-    expect refusal("9500,", "13500,", closed)
+    expect why_refused(closed.replace("9500,", "13500,"))
       == "car TX-102: its matched and unmatched kilometers don't add up to its closing's"
-    expect refusal("120.00", "130.00", closed)
+    expect why_refused(closed.replace("120.00", "130.00"))
       == "car TX-102: its rebate with TX-101 has been changed, or one of them has left the list or the pool"
   })
 }
 
 test "close takes tomorrow but no later date, and a preview takes any" with scenarios {
   with_example(() => {
-    set_clock(moment("2027-01-09T12:00:00Z"))
     command = "close fleet.json --car TX-103 --ended 2026-01-01 --on"
     date = each("2027-01-11", "2062-01-01")
-    expect run_command("{command} {date}") == CommandResult {
-      exit_code: 2,
-      stderr: "mileage: can't close on {date}, which is more than a day after today, 2027-01-09 in UTC\n",
-    }
+    expect run_command("{command} {date}") == too_far_ahead("close", date)
 
     preview = run_command("{command} {date} --preview")
     expect preview.stdout.contains("3600.00  7200.00    -3600.00\n")
-    expect read_file("fleet.json") == example
+    expect saved_text() == example
     expect run_command("{command} 2027-01-10") == preview
   })
 }
@@ -577,7 +502,7 @@ test "close takes tomorrow but no later date, and a preview takes any" with scen
 test "a closing with no file, car or date exits with 2" with scenarios {
   with_example(() => {
     expect run_command("close x --car TX-103 --on 2026-01-01{each("", " --preview")}")
-      == CommandResult { exit_code: 2, stderr: "mileage: \"x\": no such file or folder\n" }
+      == failure(2, "\"x\": no such file or folder")
     expect run_command("close fleet.json --on 2026-01-01").exit_code == 2
     expect run_command("close fleet.json --car TX-103").exit_code == 2
   })
@@ -598,7 +523,7 @@ test "a lost bill exits with 3, and the closing stands" with scenarios {
     process = start_command(close_example)
     process.close_output()
     expect process.wait_for_exit(1m) == 3
-    expect run_command(close_example) == refused("car TX-103: it has no open contract")
+    expect run_command(close_example) == failure(1, "car TX-103: it has no open contract")
   })
 }
 
@@ -608,7 +533,7 @@ test "wherever the disk fails, a closing that's in the file is reported or warne
     changes_that_work = each(0..12)
     main_host().edit_disk(disk => disk.failing_changes = [disk.changes_tried + changes_that_work])
     outcome = run_command(close_example)
-    is_saved = read_file("fleet.json") != example
+    is_saved = saved_text() != example
     if outcome.exit_code == 0 {
       expect is_saved and outcome.stdout == example_bill
     } else {
@@ -619,10 +544,6 @@ test "wherever the disk fails, a closing that's in the file is reported or warne
 }
 
 const hold_example = "settle fleet.json --on 2026-01-01 --hold TX-103"
-
-fn saved_fleet() -> Fleet {
-  json.decode<Fleet>(read_file("fleet.json") else panic("nothing removes it"))
-}
 
 test "a car with a mistyped reading is held, and is in band once that's corrected" with scenarios {
   mistyped = example.replace("52000", "520000")
@@ -640,26 +561,25 @@ test "a car with a mistyped reading is held, and is in band once that's correcte
     write_file("fleet.json", mistyped)
     expect run_command(hold_example.replace("settle", "review"))
       == CommandResult { stdout: held_report }
-    expect read_file("fleet.json") == mistyped
+    expect saved_text() == mistyped
     expect run_command(hold_example) == CommandResult { stdout: held_report }
 
     var taxis = saved_fleet()
     expect taxis.contracts.map(contract => contract.rewrites.size) == [1, 1, 0, 0]
     taxis.contracts[2].readings[0].km = 52_000
-    write_file("fleet.json", json.encode(taxis))
+    write_fleet(taxis)
     expect run_command(settle_example) == CommandResult { stdout: settled_report }
-    expect read_file("fleet.json") == json.encode(taxis)
+    expect saved_text() == json.encode(taxis)
   })
 }
 
 test "a hold isn't saved, so a later settlement catches the car up" with scenarios {
   with_example(() => {
-    set_clock(moment("2027-01-09T12:00:00Z"))
     write_file("fleet.json", example.replace("52000", "60000"))
     expect run_command(hold_example).exit_code == 0
-    settled = read_file("fleet.json")
+    settled = saved_text()
     expect run_command(hold_example).stdout.ends_with("Rewritten: 0 of 4. Total catch-up: 0.00\n")
-    expect read_file("fleet.json") == settled
+    expect saved_text() == settled
 
     expect run_command("settle fleet.json --on 2026-03-01").stdout == """
       car     outcome    agreed km  projected  pooled  services  tires  catch-up  monthly  months left
@@ -714,7 +634,6 @@ test "a held car that's too early to project is shown as held" with scenarios {
 
 test "a held car's closed contract is shown as closed, and its renewal as held" with scenarios {
   with_example(() => {
-    set_clock(moment("2027-01-09T12:00:00Z"))
     _ = run_command(close_example)
     expect run_command("review fleet.json --on 2026-01-01 --hold TX-103").stdout
       == example_report.replace("in band       100000     104000", "closed        100000")
@@ -724,11 +643,11 @@ test "a held car's closed contract is shown as closed, and its renewal as held" 
       ..taxis.contracts[2],
       term: Term { start: day("2026-01-01"), months: 24 },
       start_odometer_km: 52_000,
-      readings: [Reading { date: day("2026-07-01"), km: 88_200 }],
+      readings: [reading("2026-07-01", 88_200)],
       closing: none,
     })
 
-    write_file("fleet.json", json.encode(taxis))
+    write_fleet(taxis)
     lines = run_command("settle fleet.json --on 2026-07-01 --hold TX-103").stdout.lines()
     expect lines[3..].join("\n") == """
       TX-103  closed        100000
@@ -745,8 +664,8 @@ test "a held name that isn't a car is named, and nothing changes" with scenarios
     each(("TX-999", "TX-999"), ("tx-103", "tx-103"), ("TX-103 --hold TX-999", "TX-999"))
   with_example(() => {
     expect run_command("{each("review", "settle")} fleet.json --on 2026-01-01 --hold {holds}")
-      == refused("can't hold \"{name}\", which isn't a car in the fleet")
-    expect read_file("fleet.json") == example
+      == failure(1, "can't hold \"{name}\", which isn't a car in the fleet")
+    expect saved_text() == example
   })
 }
 
@@ -754,44 +673,26 @@ test "a hold doesn't excuse an odometer that runs backward" with scenarios {
   mistaken = example.replace("52000 }", `52000 }, { "date": "2026-01-02", "km": 51000 }`)
   with_example(() => {
     write_file("fleet.json", mistaken)
-    expect run_command(hold_example) == refused(
-      "car TX-103: the odometer runs backward on 2026-01-02, with no replacement recorded"
+    expect run_command(hold_example) == failure(
+      1,
+      "car TX-103: the odometer runs backward on 2026-01-02, with no replacement recorded",
     )
-    expect read_file("fleet.json") == mistaken
+    expect saved_text() == mistaken
   })
 }
 
 test "a hold doesn't excuse a future date, and close doesn't take one" with scenarios {
   with_example(() => {
-    set_clock(moment("2027-01-09T12:00:00Z"))
     expect run_command("settle fleet.json --on 2062-01-01 --hold TX-103")
-      == too_far_ahead("2062-01-01", "2027-01-09")
+      == too_far_ahead("settle", "2062-01-01")
     expect run_command("{close_example} --hold TX-104").exit_code == 2
-    expect read_file("fleet.json") == example
+    expect saved_text() == example
   })
 }
 
 test "settlements with different holds at once act as if one ran after the other" with scenarios {
   other = each(settle_example, "{settle_example} --hold TX-101")
   with_example(() => check_concurrent("{settle_example} --hold TX-102", other))
-}
-
-// Every command has to refuse this fleet with this message, even if the car is held, and leave the
-// file alone.
-fn expect_refused(taxis: Fleet, car: Str, date: Str, message: Str) {
-  contents = json.encode(taxis)
-  write_file("fleet.json", contents)
-  for command in [
-    "review",
-    "review --hold {car}",
-    "settle",
-    "settle --hold {car}",
-    "close --car {car}",
-    "close --car {car} --preview",
-  ] {
-    expect run_command("{command} fleet.json --on {date}") == refused("car {car}: {message}")
-    expect read_file("fleet.json") == contents
-  }
 }
 
 test "a renewal takes no reading on the day of the old contract's replacement" with scenarios {
@@ -814,8 +715,7 @@ test "a renewal takes no reading on the day of the old contract's replacement" w
 
   taxis.contracts.insert(each(0, 1), renewal)
   with_example(() => {
-    set_clock(moment("2027-01-09T12:00:00Z"))
-    expect_refused(
+    check_no_command_accepts(
       taxis,
       "TX-103",
       "2027-01-01",
@@ -837,8 +737,7 @@ test "a reading that belongs in a renewal is refused as soon as that's entered" 
     ("2026-01-10", renewed_example([reading("2026-01-10", 131_000)], 128_000, [])),
   )
   with_example(() => {
-    set_clock(moment("2027-01-09T12:00:00Z"))
-    expect_refused(
+    check_no_command_accepts(
       taxis,
       "TX-103",
       date,
@@ -872,19 +771,18 @@ test "a settled term can't be changed, even if its end stays the same" with scen
   // TX-103 has no rewrite, and so no settled price.
   taxis.contracts[2].monthly_charge = 350
   with_example(() => {
-    set_clock(moment("2027-01-09T12:00:00Z"))
-    write_file("fleet.json", json.encode(taxis))
+    write_fleet(taxis)
     expect run_command("review fleet.json --on 2026-07-01")
       == CommandResult { stdout: settled_report }
 
     (at, start, months) = each((1, "2026-01-01", 12), (0, "2024-01-01", 36))
     taxis.contracts[at].term = Term { start: day(start), months }
-    expect_refused(taxis, taxis.contracts[at].car, "2026-07-01", edited)
+    check_no_command_accepts(taxis, taxis.contracts[at].car, "2026-07-01", edited)
   })
 }
 
 test "a settled term can't be changed, even if the rewrite moved no money" with scenarios {
-  var taxis = json.decode<Fleet>(example)
+  var taxis = example_fleet()
   for at, km in [52_000, 60_000] {
     taxis.contracts[at].readings = [reading("2026-01-01", km)]
     taxis.contracts[at].band = Band { under_percent: 1, over_percent: 1 }
@@ -896,13 +794,12 @@ test "a settled term can't be changed, even if the rewrite moved no money" with 
 
   taxis.contracts[1].term = Term { start: day("2026-01-01"), months: 12 }
   with_example(() => {
-    set_clock(moment("2027-01-09T12:00:00Z"))
-    expect_refused(taxis, "TX-102", "2026-07-01", edited)
+    check_no_command_accepts(taxis, "TX-102", "2026-07-01", edited)
   })
 }
 
 test "what was signed can't be changed after a settlement with no months left" with scenarios {
-  var taxis = json.decode<Fleet>(example)
+  var taxis = example_fleet()
   _ = taxis.settle(day("2026-12-01"))
   if each(false, true) {
     taxis = older_settlement("2026-12-01", ("2100.00", "-900.00"), 0)
@@ -910,8 +807,7 @@ test "what was signed can't be changed after a settlement with no months left" w
 
   closing = "close fleet.json --car TX-101 --on 2026-12-15 --ended 2026-01-01"
   with_example(() => {
-    set_clock(moment("2027-01-09T12:00:00Z"))
-    write_file("fleet.json", json.encode(taxis))
+    write_fleet(taxis)
     expect run_command("{closing} --preview").stdout.contains("3770.00  9300.00    -5530.00\n")
 
     match each("charge", "months") {
@@ -919,8 +815,8 @@ test "what was signed can't be changed after a settlement with no months left" w
       else => taxis.contracts[0].term.months = 12
     }
 
-    expect_refused(taxis, "TX-101", "2026-12-01", edited)
-    expect run_command(closing) == refused("car TX-101: {edited}")
+    check_no_command_accepts(taxis, "TX-101", "2026-12-01", edited)
+    expect run_command(closing) == failure(1, "car TX-101: {edited}")
     expect saved_fleet() == taxis
   })
 }
@@ -937,10 +833,9 @@ test "an option that's given twice is named, and nothing changes" with scenarios
     ("review --on=2026-01-01 --on 2026-01-01", "--on"),
   )
   with_example(() => {
-    set_clock(moment("2027-01-09T12:00:00Z"))
     expect run_command("{command} fleet.json")
-      == CommandResult { exit_code: 2, stderr: "mileage: {option} was given twice (see --help)\n" }
-    expect read_file("fleet.json") == example
+      == failure(2, "{option} was given twice (see --help)")
+    expect saved_text() == example
   })
 }
 
@@ -954,6 +849,6 @@ test "a hold or a flag may be given twice" with scenarios {
   with_example(() => {
     once = run_command("{command} {repeated}")
     expect once.exit_code == 0 and run_command("{command} {repeated} {repeated}") == once
-    expect read_file("fleet.json") == example
+    expect saved_text() == example
   })
 }

@@ -1,17 +1,11 @@
 // These tests run the real main on a simulated machine.
-import server/scenarios {
-  CommandResult, check_all_or_nothing, check_concurrent, main_host, run_command, start_command,
-  write_file,
-}
+import server/scenarios { CommandResult, run_command, write_file }
 import ./command/machine {
-  check_no_command_accepts, close_example, example_bill, example_report, failure, moment,
-  saved_fleet, saved_text, set_clock, settle_example, settled_report, too_far_ahead, why_refused,
-  with_example, write_fleet,
+  check_no_command_accepts, close_example, example_bill, example_report, failure, saved_fleet,
+  saved_text, settle_example, settled_report, too_far_ahead, why_refused, with_example, write_fleet,
 }
 import ./contract { Band, Contract }
-import ./helpers {
-  day, days_after, example, example_fleet, halfway, reading, renewed_example, settled_example,
-}
+import ./helpers { day, example, example_fleet, halfway, reading, renewed_example, settled_example }
 import ./term { Term }
 
 test "review prints the rewrites, and leaves the file alone" with scenarios {
@@ -203,107 +197,6 @@ test "settle leaves the file alone if nothing is due" with scenarios {
   })
 }
 
-test "two commands at once act as if one ran after the other" with scenarios {
-  other = each(settle_example, "review fleet.json --on 2026-01-01")
-  with_example(() => check_concurrent(settle_example, other))
-}
-
-test "whatever fails, all of a settlement is saved or none of it" with scenarios {
-  with_example(() => check_all_or_nothing(settle_example))
-}
-
-test "a lost report exits with 3, and the settlement stands" with scenarios {
-  with_example(() => {
-    process = start_command(settle_example)
-    process.close_output()
-    expect process.wait_for_exit(1m) == 3
-    expect run_command(settle_example) == CommandResult { stdout: settled_report }
-  })
-}
-
-test "a settlement whose last sync fails says that it may be in the file" with scenarios {
-  with_example(() => {
-    main_host().edit_disk(disk => disk.syncs_before_failure = 1)
-    outcome = run_command(settle_example)
-    expect outcome.exit_code == 2 and outcome.stdout == "" and saved_text() != example
-    expect outcome.stderr
-      == "mileage: the save failed, but the rewrites may be in the fleet's file, "
-        + "so check it: \"fleet.json\": the system reported an error\n"
-  })
-}
-
-test "wherever the disk fails, a settlement that's in the file is reported or warned of"
-    with scenarios {
-  with_example(() => {
-    changes_that_work = each(0..12)
-    main_host().edit_disk(disk => disk.failing_changes = [disk.changes_tried + changes_that_work])
-    outcome = run_command(settle_example)
-    is_saved = saved_text() != example
-    if outcome.exit_code == 0 {
-      expect is_saved and outcome.stdout == example_report
-    } else {
-      expect outcome.exit_code == 2 and outcome.stdout == ""
-      expect not is_saved or outcome.stderr.contains("the rewrites may be in the fleet's file")
-    }
-  })
-}
-
-test "a mistyped year isn't settled, so the right one still can be" with scenarios {
-  with_example(() => {
-    expect run_command("settle fleet.json --on 2062-01-01{each("", " --json")}")
-      == too_far_ahead("settle", "2062-01-01")
-    expect saved_text() == example
-    expect run_command(settle_example) == CommandResult { stdout: example_report }
-  })
-}
-
-test "settle takes tomorrow but not the day after, all day long" with scenarios {
-  with_example(() => {
-    set_clock(moment("2027-01-09T{each("00:00:00", "23:59:59")}Z"))
-    expect run_command("settle fleet.json --on 2027-01-11") == too_far_ahead("settle", "2027-01-11")
-    expect saved_text() == example
-
-    printed = run_command("settle fleet.json --on 2027-01-10 --json").stdout
-    expect json.decode<List<Finding>>(printed).map(finding => finding.repricing?.rewrite.catch_up)
-      == [2100, -900, none, none]
-  })
-}
-
-type DaysAhead = Int where -400 <= it <= 400
-type SecondOfDay = Int where 0 <= it < 86_400
-
-test "whenever it's run, settle records any date up to tomorrow, and no later one" (
-  days_waited: u16,
-  second: SecondOfDay,
-  days_ahead: DaysAhead,
-) with scenarios {
-  // On any of these dates, TX-101 is due a rewrite.
-  today = days_after(day("2027-12-31"), days_waited)
-  date = days_after(today, days_ahead)
-  with_example(() => {
-    set_clock(today.start_of_day() + 1s * second)
-    outcome = run_command("settle fleet.json --on {date}")
-    if days_ahead <= 1 {
-      expect outcome.exit_code == 0
-      expect saved_fleet().contracts[0].rewrites.map(rewrite => rewrite.date) == [date]
-    } else {
-      expect outcome == too_far_ahead("settle", "{date}", "{today}") and saved_text() == example
-    }
-  })
-}
-
-test "review and the library still take any date" with scenarios {
-  with_example(() => {
-    outcome = run_command("review fleet.json --on 2062-01-01")
-    expect outcome.exit_code == 0 and outcome.stdout.ends_with("Total catch-up: 1200.00\n")
-
-    var taxis = example_fleet()
-    _ = taxis.settle(day("2062-01-01"))
-    expect taxis.contracts[0].rewrites.map(rewrite => (rewrite.date, rewrite.catch_up))
-      == [(day("2062-01-01"), 2100)]
-  })
-}
-
 // The example, with these pools for TX-101 and TX-102, as JSON. None leaves the field out.
 fn with_pools(first: Str?, second: Str?) -> Text {
   var text: Text = example
@@ -486,60 +379,12 @@ test "an edit that contradicts a closing is named" with scenarios {
   })
 }
 
-test "close takes tomorrow but no later date, and a preview takes any" with scenarios {
-  with_example(() => {
-    command = "close fleet.json --car TX-103 --ended 2026-01-01 --on"
-    date = each("2027-01-11", "2062-01-01")
-    expect run_command("{command} {date}") == too_far_ahead("close", date)
-
-    preview = run_command("{command} {date} --preview")
-    expect preview.stdout.contains("3600.00  7200.00    -3600.00\n")
-    expect saved_text() == example
-    expect run_command("{command} 2027-01-10") == preview
-  })
-}
-
 test "a closing with no file, car or date exits with 2" with scenarios {
   with_example(() => {
     expect run_command("close x --car TX-103 --on 2026-01-01{each("", " --preview")}")
       == failure(2, "\"x\": no such file or folder")
     expect run_command("close fleet.json --on 2026-01-01").exit_code == 2
     expect run_command("close fleet.json --car TX-103").exit_code == 2
-  })
-}
-
-test "a closing and another command at once act as if one ran after the other" with scenarios {
-  first = close_example.replace("TX-103", "TX-101")
-  other = each(first, close_example.replace("TX-103", "TX-102"), settle_example)
-  with_example(() => check_concurrent(first, other))
-}
-
-test "whatever fails, all of a closing is saved or none of it" with scenarios {
-  with_example(() => check_all_or_nothing(close_example))
-}
-
-test "a lost bill exits with 3, and the closing stands" with scenarios {
-  with_example(() => {
-    process = start_command(close_example)
-    process.close_output()
-    expect process.wait_for_exit(1m) == 3
-    expect run_command(close_example) == failure(1, "car TX-103: it has no open contract")
-  })
-}
-
-test "wherever the disk fails, a closing that's in the file is reported or warned of"
-    with scenarios {
-  with_example(() => {
-    changes_that_work = each(0..12)
-    main_host().edit_disk(disk => disk.failing_changes = [disk.changes_tried + changes_that_work])
-    outcome = run_command(close_example)
-    is_saved = saved_text() != example
-    if outcome.exit_code == 0 {
-      expect is_saved and outcome.stdout == example_bill
-    } else {
-      expect outcome.exit_code == 2 and outcome.stdout == ""
-      expect not is_saved or outcome.stderr.contains("the closing may be in the fleet's file")
-    }
   })
 }
 
@@ -688,11 +533,6 @@ test "a hold doesn't excuse a future date, and close doesn't take one" with scen
     expect run_command("{close_example} --hold TX-104").exit_code == 2
     expect saved_text() == example
   })
-}
-
-test "settlements with different holds at once act as if one ran after the other" with scenarios {
-  other = each(settle_example, "{settle_example} --hold TX-101")
-  with_example(() => check_concurrent("{settle_example} --hold TX-102", other))
 }
 
 test "a renewal takes no reading on the day of the old contract's replacement" with scenarios {

@@ -1,8 +1,11 @@
 // Tests of what `close` prints and saves.
+import json
 import server/scenarios { CommandResult, run_command }
-import ../helpers { day, example, example_fleet }
+import ../fleet { Statement }
+import ../helpers { day, example, example_fleet, reading }
 import ./machine {
   close_example, example_bill, failure, saved_fleet, saved_text, settle_example, with_example,
+  write_fleet,
 }
 
 fn close_in_march(car: Str) -> Text {
@@ -94,5 +97,26 @@ test "a closing that can't be made says why, and changes nothing" with scenarios
     expect run_command("close fleet.json --car {arguments}{each("", " --preview")}")
       == failure(1, "car {reason}")
     expect saved_text() == example
+  })
+}
+
+test "a contract that ran its whole term is billed up to that term's end" with scenarios {
+  var taxis = example_fleet()
+  taxis.contracts[2].readings.push(reading("2027-01-03", 125_400))
+  command = "close fleet.json --car TX-103 --on 2027-01-05"
+  with_example(() => {
+    write_fleet(taxis)
+    expect run_command(command).stdout == """
+      car     ended       months used  driven km  final price   billed  final bill
+      TX-103  2027-01-01           24     125000      9350.00  7200.00     2150.00
+
+      No rebate.
+
+      """
+
+    write_fleet(taxis)
+    printed = run_command("{command} --json").stdout
+    expect not printed.contains("ended_early")
+    expect json.decode<Statement>(printed).closing.unmatched_km == 25_000
   })
 }

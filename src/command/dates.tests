@@ -4,8 +4,8 @@ import server/scenarios { CommandResult, run_command }
 import ../fleet { Finding }
 import ../helpers { day, days_after, example, example_fleet }
 import ./machine {
-  example_report, moment, saved_fleet, saved_text, set_clock, settle_example, too_far_ahead,
-  with_example,
+  example_report, failure, moment, saved_fleet, saved_text, set_clock, settle_example,
+  too_far_ahead, with_example,
 }
 
 type DaysAhead = Int where -400 <= it <= 400
@@ -74,5 +74,14 @@ test "close takes tomorrow but no later date, and a preview takes any" with scen
     expect preview.stdout.contains("3600.00  7200.00    -3600.00\n")
     expect saved_text() == example
     expect run_command("{command} 2027-01-10") == preview
+  })
+}
+
+test "a future date is refused before the file is read, except in a preview" with scenarios {
+  closing = "close x --car TX-103 --on 2062-01-01"
+  with_example(() => {
+    expect run_command("settle x --on 2062-01-01") == too_far_ahead("settle", "2062-01-01")
+    expect run_command(closing) == too_far_ahead("close", "2062-01-01")
+    expect run_command("{closing} --preview") == failure(2, "\"x\": no such file or folder")
   })
 }

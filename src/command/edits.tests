@@ -1,13 +1,13 @@
 // Tests of what the command does with a file that's edited after a settlement or a closing.
 import json
-import server/scenarios { CommandResult, run_command }
+import server/scenarios { CommandResult, run_command, write_file }
 import ../contract { Band }
 import ../fleet { Fleet }
 import ../helpers { day, example, example_fleet, reading, settled_example }
 import ../term { Term }
 import ./machine {
-  check_no_command_accepts, close_example, failure, saved_fleet, saved_text, settle_example,
-  settled_report, why_refused, with_example, write_fleet,
+  check_no_command_accepts, close_example, failure, run_review, saved_fleet, saved_text,
+  settle_example, settled_report, why_refused, with_example, write_fleet,
 }
 
 const edited = "its plan or its figures have changed since it was settled"
@@ -113,5 +113,39 @@ test "what was signed can't be changed after a settlement with no months left" w
     check_no_command_accepts(taxis, "TX-101", "2026-12-01", edited)
     expect run_command(closing) == failure(1, "car TX-101: {edited}")
     expect saved_fleet() == taxis
+  })
+}
+
+test "in an older file, only new rewrites have a price, which can't be changed" with scenarios {
+  with_example(() => {
+    _ = run_command(settle_example)
+    var taxis = saved_fleet()
+    for at, km in [132_000, 72_000] {
+      taxis.contracts[at].rewrites[0].price = none
+      taxis.contracts[at].readings.push(reading("2027-01-01", km))
+    }
+
+    write_fleet(taxis)
+    expect run_command("settle fleet.json --on 2027-01-01").exit_code == 0
+    expect saved_fleet().contracts[..2].map(contract => contract.rewrites.map(made => made.price))
+      == [[none, 10_750], [none, 6300]]
+
+    write_file("fleet.json", saved_text().replace("10750.00", "10750.01"))
+    expect run_command("review fleet.json --on 2027-01-01") == failure(1, "car TX-101: {edited}")
+  })
+}
+
+test "an edited price is named before a mistake in the same contract's readings" with scenarios {
+  var taxis = settled_example()
+  taxis.contracts[1].monthly_charge = 310
+  taxis.contracts[1].readings[0].km = 4850
+  with_example(() => {
+    expect run_review(taxis, "2027-01-01") == failure(1, "car TX-102: {edited}")
+
+    taxis.contracts[1].monthly_charge = 300
+    expect run_review(taxis, "2027-01-01") == failure(
+      1,
+      "car TX-102: the odometer runs backward on 2026-01-01, with no replacement recorded",
+    )
   })
 }

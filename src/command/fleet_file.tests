@@ -1,9 +1,11 @@
 // Tests of reading the fleet's file, and of the messages that name a mistake in it.
 import json
 import server/scenarios { run_command, write_file }
+import ../contract { Contract }
 import ../fleet { Fleet }
-import ../helpers { example }
-import ./machine { why_refused, with_example }
+import ../helpers { day, example, example_fleet, reading }
+import ../term { Term }
+import ./machine { failure, run_review, why_refused, with_example, write_fleet }
 
 test "any fleet reads back as it was saved" (taxis: Fleet) {
   expect json.decode_strict<Fleet>(json.pretty(json.encode(taxis))) == taxis
@@ -60,5 +62,41 @@ test "a contract that can't be worked out is named" with scenarios {
       == "car TX-103: the projection is above 9,999,999 km"
     expect why_refused(example.replace("0.05", "60000"))
       == "car TX-101: the new price or the catch-up is above 1,000,000,000"
+  })
+}
+
+test "several mistakes are named one at a time, as each is corrected" with scenarios {
+  var taxis = example_fleet()
+  taxis.contracts[0].plan = "van"
+  taxis.contracts[1].readings.push(reading("2027-02-01", 90_000))
+  taxis.contracts.push(Contract {
+    ..taxis.contracts[1],
+    term: Term { start: day("2027-01-01"), months: 24 },
+    readings: [],
+  })
+
+  taxis.contracts[2].pool = ""
+  taxis.contracts.push(taxis.contracts[3])
+  with_example(() => {
+    write_fleet(taxis)
+    expect run_command("review fleet.json --on 2027-01-01 --hold TX-999")
+      == failure(1, `can't hold "TX-999", which isn't a car in the fleet`)
+    expect run_review(taxis, "2027-01-01")
+      == failure(1, `car TX-103: its "pool" is empty, so leave "pool" out if the car has none`)
+
+    taxis.contracts[2].pool = none
+    expect run_review(taxis, "2027-01-01") == failure(1, "car TX-104: two of its contracts overlap")
+
+    _ = taxis.contracts.pop()
+    expect run_review(taxis, "2027-01-01") == failure(
+      1,
+      "car TX-102: the reading of 2027-02-01 belongs in its renewal, and not in the old contract",
+    )
+
+    _ = taxis.contracts[1].readings.pop()
+    expect run_review(taxis, "2027-01-01") == failure(1, "car TX-101: there's no plan named van")
+
+    taxis.contracts[0].plan = "sedan"
+    expect run_review(taxis, "2027-01-01").exit_code == 0
   })
 }

@@ -62,6 +62,11 @@ pub fn saved_fleet() -> Fleet { json.decode<Fleet>(saved_text()) }
 
 pub fn write_fleet(taxis: Fleet) { write_file("fleet.json", json.encode(taxis)) }
 
+pub fn run_review(taxis: Fleet, date: Str) -> CommandResult {
+  write_fleet(taxis)
+  run_command("review fleet.json --on {date}")
+}
+
 // The result of a command that stops with this message, and prints no report.
 pub fn failure(exit_code: Int, message: Str) -> CommandResult {
   CommandResult { exit_code, stderr: "mileage: {message}\n" }

@@ -79,3 +79,19 @@ test "a lost bill exits with 3, and the closing stands" with scenarios {
     expect run_command(close_example) == failure(1, "car TX-103: it has no open contract")
   })
 }
+
+test "a lost report says what's in the file, if the command saves anything" with scenarios {
+  (command, note) = each(
+    ("review fleet.json --on 2026-01-01", ""),
+    ("{close_example} --preview", ""),
+    (settle_example, ", but the rewrites are in the fleet's file"),
+    (close_example, ", but the closing is in the fleet's file"),
+  )
+  with_example(() => {
+    process = start_command(command)
+    process.close_output()
+    expect process.wait_for_exit(1m) == 3
+    expect process.stderr()
+      == "mileage: the report is incomplete{note}: \"standard output\": it's closed\n"
+  })
+}

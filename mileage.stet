@@ -3,10 +3,10 @@
 
 pub module
 
-import ./src/audit
 import ./src/closing
 import ./src/contract
 import ./src/fleet
+import ./src/inconsistency
 import ./src/odometer
 import ./src/plan
 import ./src/term
@@ -37,7 +37,7 @@ pub type Rebate = closing.Rebate
 pub type BadContract = fleet.BadContract
 pub type Problem = fleet.Problem
 pub type ReadingProblem = odometer.Problem
-pub type Inconsistency = audit.Inconsistency
+pub type Inconsistency = inconsistency.Inconsistency
 pub type CannotClose = fleet.CannotClose
 pub type Obstacle = closing.Obstacle
 

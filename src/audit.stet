@@ -1,63 +1,13 @@
 // Refuses records that are misnamed or contradict each other, since billing from them could use a
 // kilometer twice.
 import time { Date }
-import unicode
 import ./contract { Contract }
+import ./inconsistency { Inconsistency }
+import ./names
 import ./odometer { Reading }
 import ./rebates
 
 part proofs/audit
-
-pub type Inconsistency =
-  | bad_car_name(place: Int)  // The contract's place in the list, counting from 1.
-  | empty_pool_name(car: Text)
-  | padded_pool_name(car: Text)
-  | overlapping_contracts(car: Text)
-  | no_closing_reading(car: Text, end: Date)
-  | read_after_renewal(car: Text, date: Date)
-  | wrong_start_odometer(car: Text, start: Date)
-  | read_on_replacement_day(car: Text, date: Date)
-  | rewrite_out_of_place(car: Text, date: Date)
-  | settled_later(car: Text, date: Date)
-  | closing_out_of_place(car: Text, date: Date)
-  | closed_later(car: Text, date: Date)
-  | left_its_pool(car: Text)
-  | unbalanced_pool(pool: Text, km: Int)
-  | unbalanced_closing(car: Text)
-  | broken_match(car: Text, other_car: Text)
-  | unknown_held_car(name: Text)
-
-pub Inconsistency is Shown {
-  fn text(self) -> Text {
-    match self {
-      :bad_car_name(place) =>
-        "contract {place}: its \"car\" is empty, or begins or ends with white space"
-      :empty_pool_name(car) =>
-        "car {car}: its \"pool\" is empty, so leave \"pool\" out if the car has none"
-      :padded_pool_name(car) => "car {car}: its \"pool\" begins or ends with white space"
-      :overlapping_contracts(car) => "car {car}: two of its contracts overlap"
-      :no_closing_reading(car, end) =>
-        "car {car}: it's been renewed, so its contract that ends on {end} needs a closing reading"
-      :read_after_renewal(car, date) =>
-        "car {car}: the reading of {date} belongs in its renewal, and not in the old contract"
-      :wrong_start_odometer(car, start) => "car {car}: its start_odometer_km on {start} doesn't follow from the old contract's readings"
-      :read_on_replacement_day(car, date) => "car {car}: its old contract has a replacement on {date}, so its renewal can't have a reading of that day"
-      :rewrite_out_of_place(car, date) =>
-        "car {car}: the rewrite of {date} is out of order, or doesn't fit the term"
-      :settled_later(car, date) => "car {car}: it was settled on {date}, which is after this review"
-      :closing_out_of_place(car, date) =>
-        "car {car}: the closing of {date} is before a rewrite, or doesn't fit the term"
-      :closed_later(car, date) => "car {car}: it was closed on {date}, which is after this review"
-      :left_its_pool(car) => "car {car}: it has pooled distance, so it has to stay in its pool"
-      :unbalanced_pool(pool, km) =>
-        "pool {pool}: what its cars have given and received differs by {km.abs()} km"
-      :unbalanced_closing(car) =>
-        "car {car}: its matched and unmatched kilometers don't add up to its closing's"
-      :broken_match(car, other_car) => "car {car}: its rebate with {other_car} has been changed, or one of them has left the list or the pool"
-      :unknown_held_car(name) => "can't hold \"{name}\", which isn't a car in the fleet"
-    }
-  }
-}
 
 // The days that a contract covers its car for. `end` is the first that it doesn't.
 data Cover { car: Text, start: Date, end: Date }
@@ -67,7 +17,7 @@ pub fn check_records(contracts: [Contract], date: Date) {
   claim succeeds == are_consistent(contracts, date)
 
   // This comes first, since the other checks group contracts by their names.
-  check_names(contracts)
+  names.check(contracts)
   for contract in contracts { check_closing_dates(contract, date) }
   check_overlaps(contracts)
   check_renewals(contracts)
@@ -78,26 +28,13 @@ pub fn check_records(contracts: [Contract], date: Date) {
 
 pub spec fn are_consistent(contracts: [Contract], date: Date) -> Bool {
   opaque
-  names_are_clean(contracts)
+  names.are_clean(contracts)
     and (every contract in contracts { closing_fits(contract, date) })
     and has_no_overlap(contracts)
     and renewals_connect(contracts)
     and pools_balance(contracts)
     and rebates.are_sound(contracts)
     and every contract in contracts { rewrites_fit(contract, date) }
-}
-
-// No car or pool is blank or padded.
-pub spec fn names_are_clean(contracts: [Contract]) -> Bool {
-  every contract in contracts {
-    is_clean(contract.car) and if contract.pool is some(pool) { is_clean(pool) }
-  }
-}
-
-spec fn is_clean(name: Str) -> Bool {
-  opaque
-  chars = name.char_list()
-  chars.size > 0 and not chars[0].is_space() and not chars[chars.size - 1].is_space()
 }
 
 // A closing is after its contract's rewrites, and isn't after the review.
@@ -206,51 +143,6 @@ pub spec fn pools_balance(contracts: [Contract]) -> Bool {
 // What a pool's cars have received, less what they've given.
 pub spec fn pool_balance(contracts: [Contract], pool: Text) -> Int {
   contracts.sum(contract => if contract.pool == pool { contract.pooled_km() } else { 0 })
-}
-
-// Each of these names is the car of some contract, open or closed.
-pub spec fn has_cars(contracts: [Contract], names: [Text]) -> Bool {
-  every name in names {
-    any contract in contracts { contract.car == name }
-  }
-}
-
-// If a mistyped name were ignored, the car that was meant would be billed.
-pub fn check_held(contracts: [Contract], held: [Text]) {
-  claim succeeds == has_cars(contracts, held)
-
-  var unknown = Set.of(held)
-  for at, contract in contracts {
-    invariant every name in held {
-      unknown.has(name) != any i in 0..at { contracts[i].car == name }
-    }
-
-    unknown.swap_remove(contract.car)
-  }
-
-  for name in held {
-    if unknown.has(name) { fail Inconsistency.unknown_held_car(name) }
-  }
-}
-
-fn check_names(contracts: [Contract]) {
-  claim succeeds == names_are_clean(contracts)
-
-  for at, contract in contracts {
-    if contract.car.is_empty() or is_padded(contract.car) {
-      fail Inconsistency.bad_car_name(at + 1)
-    }
-
-    pool = contract.pool else continue
-    if pool.is_empty() { fail Inconsistency.empty_pool_name(contract.car) }
-    if is_padded(pool) { fail Inconsistency.padded_pool_name(contract.car) }
-  }
-}
-
-fn is_padded(name: Str) -> Bool {
-  claim is_clean(name) == not (name.is_empty() or result)
-
-  unicode.trim(name) != name
 }
 
 fn check_closing_dates(contract: Contract, review_date: Date) {

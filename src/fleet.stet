@@ -1,9 +1,11 @@
 // The library's entry point, which reviews a fleet's contracts, settles rewrites and closes them.
 import json { Json }
 import time { Date }
-import ./audit { Inconsistency, pool_balance }
+import ./audit { pool_balance }
 import ./closing { Closing, Obstacle, final_figures }
 import ./contract { Contract, Repricing, Rewrite, is_in_band }
+import ./inconsistency { Inconsistency }
+import ./names
 import ./odometer { Milestone }
 import ./plan { Plan }
 import ./pooling { Position }
@@ -72,15 +74,15 @@ pub CannotClose is Shown {
 pub fn Fleet.review(self, date: Date, held: [Text] = []) -> List<Finding>
     fails Inconsistency | BadContract {
   // A fleet is refused if it has a mistake, and otherwise only for a number that's above its limit.
-  claim if succeeds { @is_sound(date) and audit.has_cars(@contracts, held) }
+  claim if succeeds { @is_sound(date) and names.has_cars(@contracts, held) }
   claim if @is_sound(date)
-      and audit.has_cars(@contracts, held)
+      and names.has_cars(@contracts, held)
       and every contract in @contracts { @fits_limits(contract, date, held) } {
     succeeds
   }
 
   // Nothing is offset or billed while a name could be taken for another, or for none.
-  claim if succeeds { audit.names_are_clean(@contracts) }
+  claim if succeeds { names.are_clean(@contracts) }
 
   claim if @is_settled(date, held) {
     succeeds and every finding in result { finding.repricing is none }
@@ -175,7 +177,7 @@ pub fn Fleet.review(self, date: Date, held: [Text] = []) -> List<Finding>
     }
   }
 
-  audit.check_held(@contracts, held)
+  names.check_held(@contracts, held)
   audit.check_records(@contracts, date)
   held_cars = Set.of(held)
   holds = @contracts.map(contract => held_cars.has(contract.car) and contract.closing is none)

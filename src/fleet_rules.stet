@@ -9,7 +9,7 @@ pub spec fn Fleet.is_sound(self, date: Date) -> Bool {
 // The fleet is sound, it has the held cars, and no other car's projection is outside its band.
 pub spec fn Fleet.is_settled(self, date: Date, held: [Text]) -> Bool {
   @is_sound(date)
-    and audit.has_cars(@contracts, held)
+    and names.has_cars(@contracts, held)
     and every contract in @contracts { @is_up_to_date(contract, date, held) }
 }
 

@@ -1,9 +1,9 @@
 // Matches the kilometers that a pool's closed contracts were charged and credited for, and rebates
 // the difference between their rates.
 import time { Date }
-import ./audit { Inconsistency }
 import ./closing { Closing, Figures, Rebate, UnmatchedKm }
 import ./contract { Contract }
+import ./inconsistency { Inconsistency }
 import ./units { Money }
 
 part rebate_rules, proofs/rebates

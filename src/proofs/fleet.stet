@@ -24,7 +24,7 @@ proof fn nothing_is_left_to_bill(
   date: Date,
   held: [Text],
 ) {
-  require audit.has_cars(before.contracts, held)
+  require names.has_cars(before.contracts, held)
   require before.is_sound(date), identical(before.plans, after.plans)
   require findings.size == before.contracts.size, after.contracts.size == before.contracts.size
   require every i in 0..findings.size {
@@ -154,7 +154,7 @@ proof fn closing_keeps_it_sound(before: Fleet, after: Fleet, at: Int, date: Date
       and audit.rewrites_fit(before.contracts[i], date)
   }
 
-  prove audit.names_are_clean(after.contracts)
+  prove names.are_clean(after.contracts)
   prove audit.has_no_overlap(after.contracts)
 
   audit.renewals_still_connect(before.contracts, after.contracts)

@@ -18,6 +18,13 @@ pub spec fn can_close(contract: Contract, date: Date, early_end: Date?) -> Bool 
     and every reading in contract.readings { reading.date <= ended }
 }
 
+// If the contract ended early, that was after its term's start and before its end.
+pub spec fn ends_in_term(contract: Contract) -> Bool {
+  if contract.closing?.ended_early is some(ended) {
+    contract.term.start < ended < contract.term.end()
+  }
+}
+
 pub spec fn are_final(
   figures: Figures,
   contract: Contract,

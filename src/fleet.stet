@@ -11,6 +11,7 @@ import ./plan { Plan }
 import ./pooling { Position }
 import ./projection
 import ./rebates
+import ./renewals
 import ./term { Term }
 import ./units { Km, SignedKm }
 

@@ -67,7 +67,7 @@ pub spec fn counts_no_km_twice(contracts: [Contract], findings: [Finding]) -> Bo
   opaque
   findings.size == contracts.size and every i in 0..findings.size {
     every j in 0..findings.size {
-      if audit.is_renewal(contracts, contracts[i], contracts[j])
+      if renewals.is_renewal(contracts, contracts[i], contracts[j])
           and counted_km(contracts[j], findings[j].projected_km) is not none {
         counted_km(contracts[i], findings[i].projected_km) is some(km)
           and km <= km_before_renewal(contracts[i], contracts[j])

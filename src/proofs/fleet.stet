@@ -45,9 +45,9 @@ proof fn nothing_is_left_to_bill(
       and (after.contracts[i].pool is not none or after.contracts[i].pooled_km() == 0)
   }
 
-  prove audit.has_no_overlap(after.contracts)
+  prove renewals.have_no_overlap(after.contracts)
 
-  audit.renewals_still_connect(before.contracts, after.contracts)
+  renewals.all_still_hand_over(before.contracts, after.contracts)
   rebates.open_contracts_have_no_part(before.contracts, after.contracts)
 }
 
@@ -64,7 +64,7 @@ proof fn renewals_count_new_km(fleet: Fleet, findings: [Finding], date: Date) {
 
   prove every i in 0..findings.size {
     every j in 0..findings.size {
-      if audit.is_renewal(contracts, contracts[i], contracts[j])
+      if renewals.is_renewal(contracts, contracts[i], contracts[j])
           and counted_km(contracts[j], findings[j].projected_km) is not none {
         counted_km(contracts[i], findings[i].projected_km) is some(km)
           and km <= km_before_renewal(contracts[i], contracts[j])
@@ -89,11 +89,11 @@ proof fn stops_at_the_closing_reading(
     erases_no_distance(contract, date, projected_km)
   require audit.closing_fits(renewal, date)
 
-  claim if audit.hands_over(contract, renewal) and is_counted {
+  claim if renewals.hands_over(contract, renewal) and is_counted {
     counted_km(contract, projected_km) is some(km) and km <= km_before_renewal(contract, renewal)
   }
 
-  if not audit.hands_over(contract, renewal) or not is_counted { return }
+  if not renewals.hands_over(contract, renewal) or not is_counted { return }
   prove any reading in renewal.readings { reading.date <= date }
   prove renewal.term.start <= date
   readings = contract.readings
@@ -155,9 +155,9 @@ proof fn closing_keeps_it_sound(before: Fleet, after: Fleet, at: Int, date: Date
   }
 
   prove names.are_clean(after.contracts)
-  prove audit.has_no_overlap(after.contracts)
+  prove renewals.have_no_overlap(after.contracts)
 
-  audit.renewals_still_connect(before.contracts, after.contracts)
+  renewals.all_still_hand_over(before.contracts, after.contracts)
   prove every pool: Text {
     pool_balance(after.contracts, pool) == pool_balance(before.contracts, pool)
   }

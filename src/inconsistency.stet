@@ -6,7 +6,7 @@ pub type Inconsistency =
   | empty_pool_name(car: Text)
   | padded_pool_name(car: Text)
   | overlapping_contracts(car: Text)
-  | no_closing_reading(car: Text, end: Date)
+  | no_closing_reading(car: Text, end: Date)  // This is about its last reading, not a `Closing`.
   | read_after_renewal(car: Text, date: Date)
   | wrong_start_odometer(car: Text, start: Date)
   | read_on_replacement_day(car: Text, date: Date)

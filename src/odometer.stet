@@ -23,6 +23,9 @@ pub Problem is Shown {
   }
 }
 
+// What the odometer that's in the car shows once this reading, and any replacement, is done.
+internal fn Reading.km_shown(self) -> Km { @new_odometer_km else @km }
+
 // What the odometer that was in the car showed just before the reading at this index.
 spec fn shown_before(start_km: Int, readings: [Reading], at: Int) -> Int {
   previous = readings.get(at - 1) else return start_km
@@ -133,7 +136,7 @@ fn add_up(start_km: Km, readings: [Reading]) -> List<Milestone> {
   for reading in readings {
     if reading.km < shown_km { fail Problem.runs_backward(reading.date) }
     driven_km += reading.km - shown_km
-    shown_km = reading.new_odometer_km else reading.km
+    shown_km = reading.km_shown()
     passed.push(Milestone { date: reading.date, driven_km })
   }
 

@@ -37,7 +37,7 @@ pub spec fn hands_over(earlier: Contract, renewal: Contract) -> Bool {
   opaque
   has_only_its_own_readings(earlier, renewal)
     and keeps_odometers_apart(earlier, renewal)
-    and follows_closing_reading(earlier, renewal)
+    and follows_last_reading(earlier, renewal)
 }
 
 // Whatever the renewal holds, the old contract has no reading from after the renewal's start.
@@ -57,20 +57,20 @@ spec fn keeps_odometers_apart(earlier: Contract, renewal: Contract) -> Bool {
 
 // Once a renewal has readings, the old contract's last one is from between the two terms, and the
 // renewal counts on from it. After an early end, it's below none of that day's readings.
-spec fn follows_closing_reading(earlier: Contract, renewal: Contract) -> Bool {
-  renewal.readings.size == 0 or any closing in earlier.readings {
-    cover_of(earlier).end <= closing.date <= renewal.term.start
-      and (every reading in earlier.readings { reading.date <= closing.date })
-      and 0 <= km_between(closing, renewal)
-      and (closing.date < renewal.term.start or km_between(closing, renewal) == 0)
+spec fn follows_last_reading(earlier: Contract, renewal: Contract) -> Bool {
+  renewal.readings.size == 0 or any last in earlier.readings {
+    cover_of(earlier).end <= last.date <= renewal.term.start
+      and (every reading in earlier.readings { reading.date <= last.date })
+      and 0 <= km_between(last, renewal)
+      and (last.date < renewal.term.start or km_between(last, renewal) == 0)
       and if earlier.closing?.ended_early is not none {
         every reading in earlier.readings {
-          reading.date < closing.date or 0 <= km_between(reading, renewal)
+          reading.date < last.date or 0 <= km_between(reading, renewal)
         }
       }
   }
 }
 
-spec fn km_between(closing: Reading, renewal: Contract) -> Int {
-  renewal.start_odometer_km - (closing.new_odometer_km else closing.km)
+spec fn km_between(last: Reading, renewal: Contract) -> Int {
+  renewal.start_odometer_km - (last.new_odometer_km else last.km)
 }

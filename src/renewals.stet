@@ -11,6 +11,7 @@ part renewal_rules, proofs/renewals
 // The days that a contract covers its car for. `end` is the first that it doesn't.
 data Cover { car: Text, start: Date, end: Date }
 
+// Fails if a car has two contracts for the same day.
 pub fn check_overlaps(contracts: [Contract]) {
   proved require every contract in contracts { ends_in_term(contract) }
 
@@ -35,6 +36,7 @@ pub fn check_overlaps(contracts: [Contract]) {
   }
 }
 
+// Fails unless each renewal takes up the odometer where the contract before it left off.
 pub fn check_handovers(contracts: [Contract]) {
   proved require every contract in contracts { ends_in_term(contract) }
 
@@ -49,52 +51,66 @@ pub fn check_handovers(contracts: [Contract]) {
   }
 }
 
-// Without a closing reading, the old contract's distance would stay an estimate, which could take
-// in kilometers that the renewal counts too.
 fn check_handover(earlier: Contract, renewal: Contract) {
   proved require earlier.term.start <= renewal.term.start
 
   claim succeeds == hands_over(earlier, renewal)
 
-  start = renewal.term.start
   last_read = earlier.readings.map(reading => reading.date).max() else earlier.term.start
-  if last_read > start {
-    fail Inconsistency.read_after_renewal(earlier.car, last_read)
-  }
+  check_no_late_reading(earlier, renewal, last_read)
 
   // A renewal may be entered ahead of time. It counts nothing until it has a reading.
   if renewal.readings.is_empty() { return }
 
+  check_read_to_its_end(earlier, last_read)
+  check_start_odometer(earlier, renewal, last_read)
+  check_replacement_day(earlier, renewal)
+}
+
+// A reading from the renewal's term would go unbilled in the old contract, or skew its distance.
+fn check_no_late_reading(earlier: Contract, renewal: Contract, last_read: Date) {
+  if last_read > renewal.term.start {
+    fail Inconsistency.read_after_renewal(earlier.car, last_read)
+  }
+}
+
+// Until the old contract is read at or after its end, its distance is an estimate, which could take
+// in kilometers that the renewal counts too.
+fn check_read_to_its_end(earlier: Contract, last_read: Date) {
   if last_read < earlier.end() {
     fail Inconsistency.no_closing_reading(earlier.car, earlier.end())
   }
+}
 
-  follows =
+// The renewal counts on from one of the readings of the old contract's last day. An early end was
+// billed up to the highest of them, so then the renewal can't start below any.
+fn check_start_odometer(earlier: Contract, renewal: Contract, last_read: Date) {
+  counts_on =
     earlier.readings.any(reading => reading.date == last_read and counts_on_from(renewal, reading))
-
-  // An early end was billed up to its day's highest reading, so the renewal can't start below that.
-  recounts = earlier.early_end() is not none
+  counts_billed_km = earlier.early_end() is not none
     and earlier.readings.any(
-      reading => reading.date == last_read and km_shown(reading) > renewal.start_odometer_km
+      reading => reading.date == last_read and reading.km_shown() > renewal.start_odometer_km
     )
-  if not follows or recounts { fail Inconsistency.wrong_start_odometer(renewal.car, start) }
-
-  // As within one contract, another reading on the day of a replacement could be of either
-  // odometer.
-  is_replaced =
-    earlier.readings.any(reading => reading.date == start and reading.new_odometer_km is not none)
-  if is_replaced and renewal.readings.any(reading => reading.date == start) {
-    fail Inconsistency.read_on_replacement_day(renewal.car, start)
+  if not counts_on or counts_billed_km {
+    fail Inconsistency.wrong_start_odometer(renewal.car, renewal.term.start)
   }
 }
 
 // A car may be driven between two terms, but only if there's time between them.
-fn counts_on_from(renewal: Contract, closing: Reading) -> Bool {
-  if closing.date < renewal.term.start {
-    renewal.start_odometer_km >= km_shown(closing)
+fn counts_on_from(renewal: Contract, last: Reading) -> Bool {
+  if last.date < renewal.term.start {
+    renewal.start_odometer_km >= last.km_shown()
   } else {
-    renewal.start_odometer_km == km_shown(closing)
+    renewal.start_odometer_km == last.km_shown()
   }
 }
 
-fn km_shown(reading: Reading) -> Int { reading.new_odometer_km else reading.km }
+// As within one contract, another reading on the day of a replacement could be of either odometer.
+fn check_replacement_day(earlier: Contract, renewal: Contract) {
+  start = renewal.term.start
+  has_replacement =
+    earlier.readings.any(reading => reading.date == start and reading.new_odometer_km is not none)
+  if has_replacement and renewal.readings.any(reading => reading.date == start) {
+    fail Inconsistency.read_on_replacement_day(renewal.car, start)
+  }
+}

@@ -71,11 +71,17 @@ proof fn renewals_count_new_km(fleet: Fleet, findings: [Finding], date: Date) {
       }
     }
   } by {
-    stops_at_the_closing_reading(fleet, contracts[i], findings[i].projected_km, contracts[j], date)
+    stops_where_its_renewal_starts(
+      fleet,
+      contracts[i],
+      findings[i].projected_km,
+      contracts[j],
+      date,
+    )
   }
 }
 
-proof fn stops_at_the_closing_reading(
+proof fn stops_where_its_renewal_starts(
   fleet: Fleet,
   contract: Contract,
   projected_km: Km?,

@@ -88,8 +88,8 @@ pub fn final_figures(
   priced_km = if contract.band.allows(agreed_km, driven_km) { agreed_km } else { driven_km }
 
   adjustment = plan.adjustment(months_used, signed_km, priced_km, contract.pooled_km())
-  final_price = Price.of(max(contract.monthly_charge * months_used + adjustment.amount, 0))
-    else fail Obstacle.price_too_large
+  final_price =
+    Price.of(contract.adjusted_price(months_used, adjustment)) else fail Obstacle.price_too_large
 
   billed = contract.billed_by(date)
   Figures {

@@ -107,20 +107,23 @@ internal fn Contract.agreed_charge(self) -> Price {
 internal fn Contract.agreed_price(self) -> Money {
   claim result.units == @cents_billed_in_all(@rewrites)
 
+  @add_up_bills((_, _) => true) else panic("every total was accepted")
+}
+
+// Adds up the whole term's bills, and shows `accepts` each rewrite with the total as that left it.
+// Returns none as soon as one isn't accepted.
+fn Contract.add_up_bills(self, accepts: fn(Rewrite, Money) -> Bool) -> Money? {
   var total: Money = @monthly_charge * @term.months, charge = @monthly_charge
   for at, rewrite in @rewrites {
     invariant charge == (@rewrites[..at].last()?.monthly_charge else @monthly_charge)
+    invariant total.units == @cents_billed_in_all(@rewrites[..at])
 
-    total += rewrite.price_change(charge)
+    total += rewrite.catch_up + (rewrite.monthly_charge - charge) * rewrite.months_left
     charge = rewrite.monthly_charge
+    if not accepts(rewrite, total) { return none }
   }
 
   total
-}
-
-// What the rewrite adds to the term's bills, if it takes the place of this monthly charge.
-fn Rewrite.price_change(self, replaced_charge: Price) -> Money {
-  @catch_up + (@monthly_charge - replaced_charge) * @months_left
 }
 
 // All that's billed up to and including this date, which can't be before the last rewrite.
@@ -198,14 +201,12 @@ internal fn Contract.reprice(
 
   pooled_km: SignedKm = @pooled_km() + offset_km
   adjustment = plan.adjustment(@term.months, @distance_km, km, pooled_km)
-  new_price = Price.of(@adjusted_price(adjustment)) else fail PriceTooLarge {}
+  new_price = Price.of(@adjusted_price(@term.months, adjustment)) else fail PriceTooLarge {}
 
   // The catch-up takes the cents that don't divide evenly among the months.
   monthly_charge = new_price.div(@term.months, :down)
   months_left = @term.months_left(date)
-  old_price = @agreed_price()
-  billed = old_price - @agreed_charge() * months_left
-  catch_up = SignedPrice.of(new_price - billed - monthly_charge * months_left)
+  catch_up = SignedPrice.of(new_price - @billed_by(date) - monthly_charge * months_left)
     else fail PriceTooLarge {}
 
   rewrite = Rewrite {
@@ -218,7 +219,7 @@ internal fn Contract.reprice(
     price: new_price,
   }
 
-  Repricing { rewrite, adjustment, old_price, new_price }
+  Repricing { rewrite, adjustment, old_price: @agreed_price(), new_price }
 }
 
 // What the whole term costs at this distance, with this much of it pooled.
@@ -264,50 +265,50 @@ pub spec fn Contract.can_refund(self, rewrite: Rewrite) -> Bool {
     <= @cents_billed_in_all(@rewrites) - @agreed_charge().units * rewrite.months_left
 }
 
-// Whether the signed figures and this plan still give the price that was settled. If one of them
-// has been edited since, repricing from the start would bill settled distance again.
+// Whether the price that was settled is still the one that the bills add up to, and the one that
+// this plan gives. If the signed figures or the plan have been edited since, repricing from the
+// start would bill settled distance again.
 pub fn Contract.matches_settled_price(self, plan: Plan) -> Bool {
   claim result
-    == (@has_settled_bills()
+    == (@rewrites_record_the_bills()
       and @cents_billed_in_all(@rewrites) == @cents_due(plan, @agreed_km(), @pooled_km()))
 
-  @matches_rewrites()
-    and @agreed_price()
-      == @adjusted_price(plan.adjustment(@term.months, @distance_km, @agreed_km(), @pooled_km()))
+  settled_price = @recorded_price() else return false
+  adjustment = plan.adjustment(@term.months, @distance_km, @agreed_km(), @pooled_km())
+  settled_price == @adjusted_price(@term.months, adjustment)
 }
 
-// The bills are worked out from the signed figures too, so an edit can move them along with the
-// plan's price. Only what the rewrites recorded shows that. If one has no price, its monthly charge
-// still gives that to within a cent a month.
-fn Contract.matches_rewrites(self) -> Bool {
-  claim result == @has_settled_bills()
+// The agreed price, or none if the bills no longer come to what a rewrite recorded. They're worked
+// out from the signed figures too, so an edit can move them along with the plan's price, and only
+// the rewrites show that.
+fn Contract.recorded_price(self) -> Money? {
+  claim (result is not none) == @rewrites_record_the_bills()
+  claim if result is some(price) { price.units == @cents_billed_in_all(@rewrites) }
 
-  var total: Money = @monthly_charge * @term.months, charge = @monthly_charge
-  for at, rewrite in @rewrites {
-    invariant charge == (@rewrites[..at].last()?.monthly_charge else @monthly_charge)
-    invariant total.units == @cents_billed_in_all(@rewrites[..at])
+  @add_up_bills((rewrite, total) => rewrite.records(total, @term.months))
+}
 
-    total += rewrite.price_change(charge)
-    charge = rewrite.monthly_charge
-    if rewrite.price is some(price) and price != total { return false }
-    if charge != total.div(@term.months, :down) { return false }
-  }
-
-  true
+// If a rewrite has no price, its monthly charge still gives that to within a cent a month.
+fn Rewrite.records(self, total: Money, months: Months) -> Bool {
+  (@price else total) == total and @monthly_charge == total.div(months, :down)
 }
 
 // As each rewrite left them, the bills add up to its price, and give its monthly charge.
-pub spec fn Contract.has_settled_bills(self) -> Bool {
+internal spec fn Contract.rewrites_record_the_bills(self) -> Bool {
   every at, rewrite in @rewrites {
     rewrite.is_for(@cents_billed_in_all(@rewrites[..at + 1]), @term.months)
   }
 }
 
+// The name that other programs' claims know that by.
+pub spec fn Contract.has_settled_bills(self) -> Bool { @rewrites_record_the_bills() }
+
 spec fn Rewrite.is_for(self, cents: Int, months: Months) -> Bool {
   @monthly_charge.units == cents / months and if @price is some(price) { price.units == cents }
 }
 
-// Credits at list prices can outweigh a discounted contract, which then costs nothing.
-fn Contract.adjusted_price(self, adjustment: Adjustment) -> Money {
-  max(@monthly_charge * @term.months + adjustment.amount, 0)
+// The signed charge for these months, with the adjustment. Credits at list prices can outweigh a
+// discounted contract, which then costs nothing.
+internal fn Contract.adjusted_price(self, months: Months, adjustment: Adjustment) -> Money {
+  max(@monthly_charge * months + adjustment.amount, 0)
 }

@@ -24,7 +24,7 @@ spec fn Fleet.is_up_to_date(self, contract: Contract, date: Date, held: [Text]) 
 pub spec fn Fleet.can_review(self, contract: Contract) -> Bool {
   opaque
   plan = @plans.get(contract.plan) else return false
-  contract.has_settled_bills()
+  contract.rewrites_record_the_bills()
     and contract.cents_billed_in_all(contract.rewrites)
       == contract.cents_due(plan, contract.agreed_km(), contract.pooled_km())
     and odometer.are_sound(contract.term.start, contract.start_odometer_km, contract.readings)
@@ -137,7 +137,7 @@ pub proof fn no_edit_changes_a_settled_price(
     }
 
     prove every contract in edited.contracts { edited.can_review(contract) }
-    prove every contract in edited.contracts { contract.has_settled_bills() }
+    prove every contract in edited.contracts { contract.rewrites_record_the_bills() }
   }
 }
 

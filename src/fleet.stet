@@ -15,7 +15,7 @@ import ./renewals
 import ./term { Term }
 import ./units { Km, SignedKm }
 
-part fleet_rules, proofs/fleet
+part fleet_rules, fleet_steps, proofs/fleet
 
 pub data Fleet { plans: Map<Text, Plan>, contracts: List<Contract> }
 
@@ -180,41 +180,19 @@ pub fn Fleet.review(self, date: Date, held: [Text] = []) -> List<Finding>
 
   names.check_held(@contracts, held)
   audit.check_records(@contracts, date)
+  projections = @contracts.map(contract => @check_and_project(contract, date))
   held_cars = Set.of(held)
-  holds = @contracts.map(contract => held_cars.has(contract.car) and contract.closing is none)
-  projections = @contracts.map(contract => @project(contract, date))
-  positions =
-    List.filled_by(@contracts.size, at => position(@contracts[at], projections[at], holds[at]))
+  decisions =
+    List.filled_by(@contracts.size, at => decide(@contracts[at], projections[at], held_cars))
+  positions = List.filled_by(@contracts.size, at => position(@contracts[at], decisions[at]))
   offsets = pooling.offsets(positions)
 
   var findings = List<Finding>()
   for at, contract in @contracts {
-    invariant every i in 0..at {
-      offered_km(@contracts[i], findings[i]) == positions[i].km
-        and drawn_km(@contracts[i], findings[i]) == offsets[i].km
-    }
-
-    invariant every pool: Text {
-      range_list(0, at).sum(i => km_received(@contracts[i], findings[i], pool))
-        == pooling.total_km(offsets[..at], pool, true)
-          - pooling.total_km(offsets[..at], pool, false)
-    }
-
-    finding = @finding(contract, date, projections[at], holds[at], offsets[at].km)
-    prove pooling.is_part_of(offsets[at], positions[at])
-    prove every pool: Text {
-      km_received(contract, finding, pool)
-        == if offsets[at].pool == pool { offsets[at].km } else { 0 }
-    }
-
-    spec earlier = findings
-    findings.push(finding)
-    prove every pool: Text {
-      range_list(0, at).sum(i => km_received(@contracts[i], findings[i], pool))
-        == range_list(0, at).sum(i => km_received(@contracts[i], earlier[i], pool))
-    }
+    findings.push(@finding(contract, date, decisions[at], offsets[at].km))
   }
 
+  proof pools_pass_on_their_offsets(@contracts, findings, offsets)
   proof renewals_count_new_km(self, findings, date)
   proof closed_contracts_are_paid_up(self, date)
   findings
@@ -303,7 +281,7 @@ pub fn Fleet.close(edit self, car: Str, date: Date, early_end: Date? = none) -> 
   _ = @review(date)
   at = @earliest_open(car) else fail CannotClose { car, obstacle: :no_open_contract }
   contract = @contracts[at]
-  plan = @plan_for(contract)
+  plan = @plan_of(contract)
   milestones = milestones_of(contract)
   figures = final_figures(contract, plan, milestones, date, early_end) catch obstacle {
     fail CannotClose { car, obstacle }
@@ -347,126 +325,4 @@ fn Fleet.earliest_open(self, car: Str) -> Size? {
   }
 
   earliest
-}
-
-fn Fleet.plan_for(self, contract: Contract) -> Plan {
-  plan = @plans.get(contract.plan) else fail bad(contract, :unknown_plan(contract.plan))
-  if not contract.matches_settled_price(plan) { fail bad(contract, :edited_since_settled) }
-  plan
-}
-
-fn milestones_of(contract: Contract) -> List<Milestone> {
-  claim succeeds
-    == odometer.are_sound(contract.term.start, contract.start_odometer_km, contract.readings)
-  claim if succeeds { closing.are_milestones_of(result, contract) }
-
-  odometer.milestones(
-    contract.term.start, contract.start_odometer_km, contract.readings,
-  ) catch problem {
-    fail bad(contract, :bad_readings(problem))
-  }
-}
-
-fn Fleet.project(self, contract: Contract, date: Date) -> Km? {
-  claim succeeds
-    == (@can_review(contract) and 0 <= (@expected_km(contract, date) else 0) <= 9_999_999)
-  claim if succeeds { result == @expected_km(contract, date) }
-  claim if succeeds { erases_no_distance(contract, date, result) }
-
-  plan = @plan_for(contract)
-  milestones = milestones_of(contract)
-  if contract.closing is some(closing) {
-    if not closing.still_holds(contract, plan, milestones) {
-      fail bad(contract, :edited_since_closed)
-    }
-
-    return none
-  }
-
-  min_days = plan.min_history_days
-  proof projection.order_is_ignored(
-    contract.term,
-    odometer.as_points(milestones),
-    odometer.history(contract.start_odometer_km, contract.readings),
-    date,
-    min_days,
-  )
-  projected = try projection.project(contract.term, milestones, date, min_days)
-  km = Km.of(projected) else fail bad(contract, :projection_too_large)
-  km
-}
-
-// The distance to rewrite the contract to, if it's to be rewritten.
-fn new_distance(contract: Contract, projected_km: Km?, is_held: Bool) -> Km? {
-  km = try projected_km
-  if is_held or contract.band.allows(contract.agreed_km(), km) { none } else { km }
-}
-
-fn position(contract: Contract, projected_km: Km?, is_held: Bool) -> Position {
-  km = if new_distance(contract, projected_km, is_held) is some(new_km) {
-    contract.unsettled_km(new_km)
-  } else {
-    0
-  }
-
-  Position { pool: contract.pool, km }
-}
-
-fn Fleet.finding(
-  self,
-  contract: Contract,
-  date: Date,
-  projected_km: Km?,
-  is_held: Bool,
-  offset_km: SignedKm,
-) -> Finding {
-  claim if @can_review(contract) and @plans.get(contract.plan) is some(plan) and fails {
-    projected_km is some(km)
-      and not is_held
-      and not is_in_band(contract.band, contract.agreed_km(), km)
-      and not contract.fits_money_limit(plan, date, km, contract.pooled_km() + offset_km)
-  }
-
-  claim if succeeds {
-    result.car == contract.car
-      and result.agreed_km == contract.agreed_km()
-      and result.closed_on == contract.closing?.date
-      and result.held == is_held
-  }
-
-  claim if succeeds {
-    result.projected_km == projected_km and follows_band(contract, result)
-  }
-
-  claim if succeeds {
-    @follows_plan(contract, result) and takes_effect_after(date, contract, result)
-  }
-
-  claim if succeeds and result.repricing is some(repriced) {
-    repriced.rewrite.pooled_km == contract.pooled_km() + offset_km
-      and contract.cents_billed_in_all(contract.rewrites + [repriced.rewrite])
-        == repriced.new_price.units
-      and contract.can_refund(repriced.rewrite)
-  }
-
-  var repricing: Repricing? = none
-  if new_distance(contract, projected_km, is_held) is some(km) {
-    plan = @plan_for(contract)
-    repricing = contract.reprice(plan, date, km, offset_km) catch _ {
-      fail bad(contract, :price_too_large)
-    }
-  }
-
-  Finding {
-    car: contract.car,
-    agreed_km: contract.agreed_km(),
-    projected_km,
-    repricing,
-    closed_on: contract.closing?.date,
-    held: is_held,
-  }
-}
-
-fn bad(contract: Contract, take problem: Problem) -> BadContract {
-  BadContract { car: contract.car, problem }
 }

@@ -1,5 +1,6 @@
-// Why a fleet that has just been settled is sound, and has nothing left to rewrite, why a
-// contract's distance stops where its renewal starts, and why a closing leaves the fleet sound.
+// Why a fleet that has just been settled has nothing left to rewrite, why a review's pools balance,
+// why a contract's distance stops where its renewal starts, and why a closing leaves the fleet
+// sound.
 part of fleet
 
 spec fn Fleet.is_right(
@@ -49,6 +50,22 @@ proof fn nothing_is_left_to_bill(
 
   renewals.all_still_hand_over(before.contracts, after.contracts)
   rebates.open_contracts_have_no_part(before.contracts, after.contracts)
+}
+
+proof fn pools_pass_on_their_offsets(
+  contracts: [Contract],
+  findings: [Finding],
+  offsets: [Position],
+) {
+  require findings.size == contracts.size, offsets.size == contracts.size
+  require every i in 0..contracts.size {
+    offsets[i].pool == contracts[i].pool and drawn_km(contracts[i], findings[i]) == offsets[i].km
+  }
+
+  claim every pool: Text {
+    range_list(0, findings.size).sum(i => km_received(contracts[i], findings[i], pool))
+      == pooling.total_km(offsets, pool, true) - pooling.total_km(offsets, pool, false)
+  }
 }
 
 proof fn renewals_count_new_km(fleet: Fleet, findings: [Finding], date: Date) {

@@ -74,108 +74,77 @@ pub CannotClose is Shown {
 // The cars in `held` are checked and projected, but aren't rewritten, and so offset no others.
 pub fn Fleet.review(self, date: Date, held: [Text] = []) -> List<Finding>
     fails Inconsistency | BadContract {
-  // A fleet is refused if it has a mistake, and otherwise only for a number that's above its limit.
-  claim if succeeds { @is_sound(date) and names.has_cars(@contracts, held) }
+  // Refusals. A fleet is refused if it has a mistake, such as a blank or padded name, and otherwise
+  // only for a number that's above its limit.
+  claim if succeeds {
+    @is_sound(date) and names.are_clean(@contracts) and names.has_cars(@contracts, held)
+  }
+
   claim if @is_sound(date)
       and names.has_cars(@contracts, held)
       and every contract in @contracts { @fits_limits(contract, date, held) } {
     succeeds
   }
 
-  // Nothing is offset or billed while a name could be taken for another, or for none.
-  claim if succeeds { names.are_clean(@contracts) }
+  // Findings. There's one for each contract, in the same order.
+  claim if succeeds {
+    result.size == @contracts.size
+      and every i, finding in result { describes(@contracts[i], finding) }
+  }
+
+  // Distance. Each projection follows from all the readings, and no replacement erases any.
+  claim if succeeds {
+    every i, finding in result {
+      finding.projected_km == @expected_km(@contracts[i], date)
+        and erases_no_distance(@contracts[i], date, finding.projected_km)
+    }
+  }
+
+  // Renewals. No kilometer is counted in two contracts.
+  claim if succeeds { counts_no_km_twice(@contracts, result) }
+
+  // The band. A contract is rewritten just when its projection leaves it.
+  claim if succeeds {
+    every i, finding in result { follows_band(@contracts[i], finding) }
+  }
+
+  // Holds. Nothing is billed for a held car.
+  claim if succeeds {
+    every i, finding in result { respects_holds(@contracts[i], finding, held) }
+  }
+
+  // Pools. An unused kilometer offsets at most one excess kilometer, within the same pool.
+  claim if succeeds {
+    pools_give_what_they_get(@contracts, result) and pools_share_fairly(@contracts, result)
+  }
+
+  // Settled distance. It's never pooled or charged again.
+  claim if succeeds {
+    every i, finding in result {
+      pools_only_new_km(@contracts[i], finding) and leaves_settled_km_alone(@contracts[i], finding)
+    }
+  }
 
   claim if @is_settled(date, held) {
     succeeds and every finding in result { finding.repricing is none }
   }
 
-  claim if succeeds { result.size == @contracts.size }
+  // Prices and bills. The plan gives the new price, and the bills add up to it.
   claim if succeeds {
-    every i in 0..result.size {
-      result[i].car == @contracts[i].car and result[i].agreed_km == @contracts[i].agreed_km()
+    every i, finding in result {
+      @follows_plan(@contracts[i], finding)
+        and takes_effect_after(date, @contracts[i], finding)
+        and bills_add_up(@contracts[i], finding)
     }
   }
 
-  claim if succeeds {
-    every i in 0..result.size { result[i].projected_km == @expected_km(@contracts[i], date) }
-  }
-
-  claim if succeeds {
-    every i in 0..result.size {
-      erases_no_distance(@contracts[i], date, result[i].projected_km)
-    }
-  }
-
-  // A closed contract is shown as closed, and is never billed again.
-  claim if succeeds {
-    every i in 0..result.size {
-      result[i].closed_on == @contracts[i].closing?.date
-        and if @contracts[i].closing is not none {
-          result[i].projected_km is none and result[i].repricing is none
-        }
-    }
-  }
-
+  // Final bills. A closed contract is paid up, and is never billed again.
   claim if succeeds {
     every contract in @contracts { is_paid_up(contract) }
   }
 
   claim if succeeds {
-    every i in 0..result.size {
-      result[i].held == (held.has(@contracts[i].car) and @contracts[i].closing is none)
-    }
-  }
-
-  // Nothing is billed for a held car.
-  claim if succeeds {
-    every finding in result {
-      if held.has(finding.car) { finding.repricing is none }
-    }
-  }
-
-  claim if succeeds { counts_no_km_twice(@contracts, result) }
-
-  claim if succeeds {
-    every i in 0..result.size { follows_band(@contracts[i], result[i]) }
-  }
-
-  claim if succeeds {
-    every i in 0..result.size { is_billed_once(@contracts[i], result[i]) }
-  }
-
-  claim if succeeds {
-    every i in 0..result.size { @follows_plan(@contracts[i], result[i]) }
-  }
-
-  claim if succeeds {
-    every i in 0..result.size { takes_effect_after(date, @contracts[i], result[i]) }
-  }
-
-  // In each pool, what the rewrites give some cars is what they take from others.
-  claim if succeeds {
-    every pool: Text {
-      range_list(0, result.size).sum(i => km_received(@contracts[i], result[i], pool)) == 0
-    }
-  }
-
-  claim if succeeds {
-    every i in 0..result.size { leaves_settled_km_alone(@contracts[i], result[i]) }
-  }
-
-  // A pool offsets all that it can, and in proportion.
-  claim if succeeds {
-    every i in 0..result.size {
-      every j in 0..result.size {
-        if @contracts[i].pool is not none and @contracts[i].pool == @contracts[j].pool {
-          pooling.is_fair_pair(
-            offered_km(@contracts[i], result[i]),
-            drawn_km(@contracts[i], result[i]),
-            offered_km(@contracts[j], result[j]),
-            drawn_km(@contracts[j], result[j]),
-          )
-        }
-      }
-    }
+    every i, finding in result { leaves_closed_alone(@contracts[i], finding) }
   }
 
   names.check_held(@contracts, held)

@@ -44,6 +44,13 @@ pub spec fn Fleet.fits_limits(self, contract: Contract, date: Date, held: [Text]
     }
 }
 
+// The finding has the contract's car, its distance before the review, and the day of any closing.
+pub spec fn describes(contract: Contract, finding: Finding) -> Bool {
+  finding.car == contract.car
+    and finding.agreed_km == contract.agreed_km()
+    and finding.closed_on == contract.closing?.date
+}
+
 // The projection that all of the contract's readings and its own plan give, if it's open.
 pub spec fn Fleet.expected_km(self, contract: Contract, date: Date) -> Int? {
   opaque
@@ -101,16 +108,23 @@ pub spec fn follows_band(contract: Contract, finding: Finding) -> Bool {
   }
 }
 
-// A rewrite pools only distance that's new since the last one, and only if the car has a pool. With
-// it, the contract's bills add up to the new price, and no more is refunded than was billed.
-pub spec fn is_billed_once(contract: Contract, finding: Finding) -> Bool {
+// A held car's open contracts are marked as held, and no others are. None of its contracts is
+// rewritten.
+pub spec fn respects_holds(contract: Contract, finding: Finding, held: [Text]) -> Bool {
+  finding.held == (held.has(contract.car) and contract.closing is none)
+    and if held.has(finding.car) { finding.repricing is none }
+}
+
+// A closed contract is neither projected nor rewritten.
+pub spec fn leaves_closed_alone(contract: Contract, finding: Finding) -> Bool {
+  if contract.closing is not none { finding.projected_km is none and finding.repricing is none }
+}
+
+// With the rewrite, the contract's bills add up to the new price, and no more is refunded than was
+// billed.
+pub spec fn bills_add_up(contract: Contract, finding: Finding) -> Bool {
   repricing = finding.repricing else return true
-  moved_km = repricing.rewrite.distance_km - contract.agreed_km()
-  received_km = repricing.rewrite.pooled_km - contract.pooled_km()
-  min(moved_km, 0) <= received_km <= max(moved_km, 0)
-    and (contract.pool is not none or received_km == 0)
-    and contract.cents_billed_in_all(contract.rewrites + [repricing.rewrite])
-      == repricing.new_price.units
+  contract.cents_billed_in_all(contract.rewrites + [repricing.rewrite]) == repricing.new_price.units
     and contract.can_refund(repricing.rewrite)
 }
 
@@ -173,6 +187,15 @@ pub spec fn Fleet.follows_plan(self, contract: Contract, finding: Finding) -> Bo
       == contract.cents_due(plan, contract.agreed_km(), contract.pooled_km())
 }
 
+// A rewrite pools only distance that's new since the last one, and only if the car has a pool.
+pub spec fn pools_only_new_km(contract: Contract, finding: Finding) -> Bool {
+  rewrite = finding.repricing?.rewrite else return true
+  moved_km = rewrite.distance_km - contract.agreed_km()
+  received_km = rewrite.pooled_km - contract.pooled_km()
+  min(moved_km, 0) <= received_km <= max(moved_km, 0)
+    and (contract.pool is not none or received_km == 0)
+}
+
 // A car that receives distance is still charged for all that it was, and isn't left with a credit.
 // A car that gives some keeps all its credit, and isn't left with a charge. So a kilometer that's
 // been paid for in money is never pooled as well.
@@ -182,6 +205,29 @@ pub spec fn leaves_settled_km_alone(contract: Contract, finding: Finding) -> Boo
   priced = contract.priced_km(rewrite.distance_km, rewrite.pooled_km)
   (rewrite.pooled_km <= contract.pooled_km() or priced >= max(settled, 0))
     and (rewrite.pooled_km >= contract.pooled_km() or priced <= min(settled, 0))
+}
+
+// In each pool, what the rewrites give some cars is what they take from others.
+pub spec fn pools_give_what_they_get(contracts: [Contract], findings: [Finding]) -> Bool {
+  findings.size == contracts.size and every pool: Text {
+    range_list(0, findings.size).sum(i => km_received(contracts[i], findings[i], pool)) == 0
+  }
+}
+
+// A pool offsets all that it can, and in proportion.
+pub spec fn pools_share_fairly(contracts: [Contract], findings: [Finding]) -> Bool {
+  findings.size == contracts.size and every i in 0..findings.size {
+    every j in 0..findings.size {
+      if contracts[i].pool is not none and contracts[i].pool == contracts[j].pool {
+        pooling.is_fair_pair(
+          offered_km(contracts[i], findings[i]),
+          drawn_km(contracts[i], findings[i]),
+          offered_km(contracts[j], findings[j]),
+          drawn_km(contracts[j], findings[j]),
+        )
+      }
+    }
+  }
 }
 
 // What a rewrite would newly charge for or credit, if the car had no pool.

@@ -13,7 +13,8 @@ spec fn Fleet.is_right(
   finding.projected_km == @expected_km(contract, date)
     and (held.has(contract.car) or not finding.held)
     and follows_band(contract, finding)
-    and is_billed_once(contract, finding)
+    and pools_only_new_km(contract, finding)
+    and bills_add_up(contract, finding)
     and @follows_plan(contract, finding)
     and takes_effect_after(date, contract, finding)
 }

@@ -282,6 +282,33 @@ pub fn Fleet.preview_close(take self, car: Str, date: Date, early_end: Date? = n
   scratch.close(car, date, early_end)
 }
 
+// However a fleet is edited after a settlement, it's only accepted if the price is still the one
+// that was reported.
+pub proof fn no_edit_changes_a_settled_price(
+  original: Fleet,
+  date: Date,
+  held: [Text],
+  edited: Fleet,
+  later_date: Date,
+  later_held: [Text],
+) {
+  claim if original.review(date, held) succeeds and edited.review(later_date, later_held) succeeds {
+    every finding in original.review(date, held) {
+      every contract in edited.contracts { edited.keeps_price(contract, finding) }
+    }
+  } by {
+    findings = original.review(date, held)
+    prove every i in 0..findings.size {
+      if findings[i].repricing is some(repricing) { repricing.rewrite.price == repricing.new_price }
+    } by {
+      prove original.follows_plan(original.contracts[i], findings[i])
+    }
+
+    prove every contract in edited.contracts { edited.can_review(contract) }
+    prove every contract in edited.contracts { contract.rewrites_record_the_bills() }
+  }
+}
+
 fn Fleet.earliest_open(self, car: Str) -> Size? {
   claim is_earliest_open(@contracts, car, result)
 

@@ -128,33 +128,6 @@ pub spec fn bills_add_up(contract: Contract, finding: Finding) -> Bool {
     and contract.can_refund(repricing.rewrite)
 }
 
-// However a fleet is edited after a settlement, it's only accepted if the price is still the one
-// that was reported.
-pub proof fn no_edit_changes_a_settled_price(
-  original: Fleet,
-  date: Date,
-  held: [Text],
-  edited: Fleet,
-  later_date: Date,
-  later_held: [Text],
-) {
-  claim if original.review(date, held) succeeds and edited.review(later_date, later_held) succeeds {
-    every finding in original.review(date, held) {
-      every contract in edited.contracts { edited.keeps_price(contract, finding) }
-    }
-  } by {
-    findings = original.review(date, held)
-    prove every i in 0..findings.size {
-      if findings[i].repricing is some(repricing) { repricing.rewrite.price == repricing.new_price }
-    } by {
-      prove original.follows_plan(original.contracts[i], findings[i])
-    }
-
-    prove every contract in edited.contracts { edited.can_review(contract) }
-    prove every contract in edited.contracts { contract.rewrites_record_the_bills() }
-  }
-}
-
 // If the contract has this finding's rewrite, its bills as they then stood add up to the reported
 // price. Until there's another rewrite, that's also the price that its plan gives.
 spec fn Fleet.keeps_price(self, contract: Contract, finding: Finding) -> Bool {

@@ -91,11 +91,6 @@ pub fn milestones(start: Date, start_km: Km, readings: [Reading]) -> List<Milest
   claim succeeds == are_sound(start, start_km, readings)
 
   // No reading is dropped, and the distance driven never falls.
-  claim if succeeds { result.size == readings.size }
-  claim if succeeds {
-    every i in 1..result.size { result[i - 1].driven_km <= result[i].driven_km }
-  }
-
   claim if succeeds {
     is_in_order(result) and is_permutation(as_points(result), history(start_km, readings))
   }

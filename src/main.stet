@@ -41,20 +41,32 @@ CloseOptions is cli.Cli {
   as_json as "--json"
 }
 
+// The ways that a command can change the fleet's file, with the words that messages use for each.
+table Change | action: Str | records: Str   | verb: Str {
+  settlement | "settle"    | "the rewrites" | "are"
+  closing    | "close"     | "the closing"  | "is"
+}
+
+// What the library answered.
+type Answer = findings(List<Finding>) | statement(Statement)
+
+// What's left to print once a command has run, and the change that it has saved by then, if any.
+data Output { text: Text, saved: Change? }
+
 // A save can fail after the new file has taken the old one's place.
-data UnconfirmedSave { records: Text, cause: io.Error }
+data UnconfirmedSave { change: Change, cause: io.Error }
 
 UnconfirmedSave is Shown {
   fn text(self) -> Text {
-    "the save failed, but {@records} may be in the fleet's file, so check it: {@cause}"
+    "the save failed, but {@change.records} may be in the fleet's file, so check it: {@cause}"
   }
 }
 
-data FutureDate { action: Text, date: Date, today: Date }
+data FutureDate { change: Change, date: Date, today: Date }
 
 FutureDate is Shown {
   fn text(self) -> Text {
-    "can't {@action} on {@date}, which is more than a day after today, {@today} in UTC"
+    "can't {@change.action} on {@date}, which is more than a day after today, {@today} in UTC"
   }
 }
 
@@ -63,18 +75,26 @@ claim before Fleet.settle(_, date, _) {
   last Clock.now returned now and date.day_number() <= time.date(now).day_number() + 1
 }
 
-fn render(findings: List<Finding>, options: Options) -> Text {
-  if options.as_json { json.encode(findings) + "\n" } else { report.as_table(findings) }
+fn Answer.has_records(self) -> Bool {
+  match self {
+    :findings(findings) => findings.any(finding => finding.repricing is not none)
+    :statement(_) => true
+  }
 }
 
-fn render_closing(statement: Statement, options: CloseOptions) -> Text {
-  if options.as_json { json.encode(statement) + "\n" } else { report.as_bill(statement) }
+fn Answer.render(self, as_json: Bool) -> Text {
+  match self {
+    :findings(findings) if as_json => json.encode(findings) + "\n"
+    :statement(statement) if as_json => json.encode(statement) + "\n"
+    :findings(findings) => report.as_table(findings)
+    :statement(statement) => report.as_bill(statement)
+  }
 }
 
-fn refuse_future(action: Str, date: Date) {
+fn refuse_future(change: Change, date: Date) {
   // East of Greenwich, it may be tomorrow already.
   today = time.date(Clock.now())
-  if time.days_between(today, date) > 1 { fail FutureDate { action, date, today } }
+  if time.days_between(today, date) > 1 { fail FutureDate { change, date, today } }
 }
 
 fn file_contents(taxis: Fleet) -> List<u8> {
@@ -83,42 +103,56 @@ fn file_contents(taxis: Fleet) -> List<u8> {
   text.into_bytes()
 }
 
-fn review(path: Path, date: Date, held: [Text]) -> List<Finding> {
-  claim never uses files except [files.read]
+fn read_fleet(path: Path) -> Fleet { json.decode_strict<Fleet>(io.read(path)) }
 
-  json.decode_strict<Fleet>(io.read(path)).review(date, held)
-}
+// Has `apply` make a change on this date, and saves the fleet unless that recorded nothing. The
+// answer is only returned after the save, so that no bill can be printed twice.
+fn update_fleet<E>(
+  path: Path,
+  change: Change,
+  date: Date,
+  apply: readonly fn(edit Fleet) -> Answer fails E,
+) -> Answer {
+  refuse_future(change, date)
 
-// The rewrites are saved before they're printed, so that no catch-up can be printed twice.
-fn settle(path: Path, date: Date, held: [Text]) -> List<Finding> {
-  claim if succeeds { io.update returned _ }
-  claim never uses files except [io.update]
-
-  refuse_future("settle", date)
-
-  var findings = List<Finding>()
+  var answer: Answer? = none, has_records = false
   io.update(path, contents => {
     saved = contents else fail io.error(path, :missing)
     var taxis = json.decode_strict<Fleet>(saved)
-    findings = taxis.settle(date, held)
-    if findings.all(finding => finding.repricing is none) { return copy saved }
-    file_contents(taxis)
+    made = apply(edit taxis)
+    has_records = made.has_records()
+    answer = made
+    if has_records { file_contents(taxis) } else { copy saved }
   }) catch io.Error(cause) {
-    if findings.all(finding => finding.repricing is none) { fail cause }
-    fail UnconfirmedSave { records: "the rewrites", cause }
+    if has_records { fail UnconfirmedSave { change, cause } }
+    fail cause
   }
 
-  findings
+  answer else panic("the update made the change")
 }
 
-fn preview_close(path: Path, options: CloseOptions) -> Statement {
+fn review(path: Path, options: Options) -> Answer {
   claim never uses files except [files.read]
 
-  json.decode_strict<Fleet>(io.read(path)).preview_close(options.car, options.date, options.ended)
+  :findings(read_fleet(path).review(options.date, options.held))
 }
 
-// As with a settlement, the closing is saved before it's printed.
-fn close(path: Path, options: CloseOptions) -> Statement {
+fn settle(path: Path, options: Options) -> Answer {
+  claim if succeeds { io.update returned _ }
+  claim never uses files except [io.update]
+
+  update_fleet(path, :settlement, options.date, (edit taxis) => {
+    :findings(taxis.settle(options.date, options.held))
+  })
+}
+
+fn preview_close(path: Path, options: CloseOptions) -> Answer {
+  claim never uses files except [files.read]
+
+  :statement(read_fleet(path).preview_close(options.car, options.date, options.ended))
+}
+
+fn close(path: Path, options: CloseOptions) -> Answer {
   claim if succeeds { io.update returned _ }
   claim never uses files except [io.update]
 
@@ -127,23 +161,12 @@ fn close(path: Path, options: CloseOptions) -> Statement {
     last Clock.now returned now and date.day_number() <= time.date(now).day_number() + 1
   }
 
-  refuse_future("close", options.date)
-
-  var statement: Statement? = none
-  io.update(path, contents => {
-    saved = contents else fail io.error(path, :missing)
-    var taxis = json.decode_strict<Fleet>(saved)
-    statement = taxis.close(options.car, options.date, options.ended)
-    file_contents(taxis)
-  }) catch io.Error(cause) {
-    if statement is none { fail cause }
-    fail UnconfirmedSave { records: "the closing", cause }
-  }
-
-  statement else panic("the update made the closing")
+  update_fleet(path, :closing, options.date, (edit taxis) => {
+    :statement(taxis.close(options.car, options.date, options.ended))
+  })
 }
 
-fn run(command: Command) -> Text {
+fn run(command: Command) -> Output {
   claim never uses files except [files.read, settle, close]
   claim if command is not :settle(_, _) { settle never called }
   claim if command is not :close(_, _) { close never called }
@@ -153,13 +176,15 @@ fn run(command: Command) -> Text {
     close returned _
   }
 
-  match command {
-    :review(file, options) => render(review(file.path(), options.date, options.held), options)
-    :settle(file, options) => render(settle(file.path(), options.date, options.held), options)
+  (answer, as_json, saved): (Answer, Bool, Change?) = match command {
+    :review(file, options) => (review(file.path(), options), options.as_json, none)
+    :settle(file, options) => (settle(file.path(), options), options.as_json, :settlement)
     :close(file, options) if options.is_preview =>
-      render_closing(preview_close(file.path(), options), options)
-    :close(file, options) => render_closing(close(file.path(), options), options)
+      (preview_close(file.path(), options), options.as_json, none)
+    :close(file, options) => (close(file.path(), options), options.as_json, :closing)
   }
+
+  Output { text: answer.render(as_json), saved }
 }
 
 fn report_error(exit_code: u8, message: Str) -> u8 {
@@ -177,11 +202,11 @@ fn main() -> u8 {
     return report_error(exit_code, "{e}")
   }
 
-  io.write_stdout(output) catch e {
-    note = match command {
-      :settle(_, _) => ", but the rewrites are in the fleet's file"
-      :close(_, options) if not options.is_preview => ", but the closing is in the fleet's file"
-      else => ""
+  io.write_stdout(output.text) catch e {
+    note = if output.saved is some(change) {
+      ", but {change.records} {change.verb} in the fleet's file"
+    } else {
+      ""
     }
 
     return report_error(3, "the report is incomplete{note}: {e}")

@@ -44,7 +44,7 @@ These are the ones that neither SPEC.md nor README.md gives.
 
 ### Renewals
 - A car may have several contracts if their terms don't overlap, counting a closed one up to the day that it ended, and each one after its first is a renewal. So another vehicle that takes over its name is entered as a replaced odometer.
-- The renewal's `start_odometer_km` doesn't stand in for the old contract's closing reading. It has to equal that reading, unless the reading is from an earlier day. Then it may be higher, and the distance between the terms is in neither.
+- The renewal's `start_odometer_km` doesn't stand in for the old contract's closing reading. It has to equal what the odometer shows after that reading, unless the reading is from an earlier day. Then it may be higher, and the distance between the terms is in neither.
 - If the day of an early end has several readings, the highest is the distance driven, and a renewal has to count on from that one (rule 4).
 - README.md's rules on which contract a reading goes in apply even if the old contract is closed or ended early.
 

@@ -14,8 +14,18 @@ release() (
   cp "$library/examples/fleet.json" src/
   stet add "$library" coop/mileage > /dev/null
   stet prove
+  expect_nothing_to_prove
   stet release
 )
+
+# A proof that the library leaves to its importers may pass today, and fail after any edit here.
+expect_nothing_to_prove() {
+  stet prove --json > ../proved.json
+  grep -qF '"all_claims":[]' ../proved.json || {
+    echo "the library leaves claims for an importer to prove: $(cat ../proved.json)"
+    exit 1
+  }
+}
 
 # Prints a program that reads the example fleet. The rest of its main is on the standard input.
 program() {
@@ -83,3 +93,27 @@ program <<'END' | release preview
   Console.print("{statement.car} {statement.closing.figures.final_bill}")
 END
 expect_lines preview 'TX-102 -312.50'
+
+# An importer only has to prove what it reaches, so this one makes every call that's offered.
+program <<'END' | release every_call
+  var taxis = example_fleet()
+  _ = taxis.review(new_year)
+  _ = taxis.settle(new_year)
+  _ = (copy taxis).preview_close("TX-102", new_year, new_year)
+  _ = taxis.close("TX-102", new_year, new_year)
+
+  contract = taxis.contracts[0]
+  plan = taxis.plans.get(contract.plan) else panic("the fleet was accepted")
+  _ = (contract.end(), contract.current_charge(), contract.price())
+  _ = (contract.agreed_km(), contract.pooled_km(), contract.matches_settled_price(plan))
+  _ = (contract.term.end(), contract.term.days(), contract.term.months_left(new_year))
+  _ = contract.band.allows(100_000, 104_000)
+  _ = (plan.adjustment(24, 100_000, 146_000, 0), plan.service.times_due(24, 146_000))
+END
+
+(cd every_call && stet doc coop/mileage --quiet) > offered
+calls=$(sed -n 's/^| pub fn \([A-Za-z]*\.\)\{0,1\}\([a-z_0-9]*\).*/\2/p' offered)
+[ -n "$calls" ]
+for call in $calls; do
+  grep -q "\\b$call(" every_call/src/main.stet || { echo "every_call lacks $call"; exit 1; }
+done

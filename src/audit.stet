@@ -19,10 +19,13 @@ pub fn check_records(contracts: [Contract], date: Date) {
   // This comes first, since the other checks group contracts by their names.
   names.check(contracts)
   for contract in contracts { check_closing_dates(contract, date) }
+  prove every contract in contracts { closing_fits(contract, date) }
+  prove renewals.all_end_in_term(contracts)
   renewals.check_overlaps(contracts)
   renewals.check_handovers(contracts)
   for contract in contracts { check_rewrites(contract, date) }
   check_pools(contracts)
+  prove rebates.are_distinct(contracts)
   rebates.check(contracts)
 }
 

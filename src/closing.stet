@@ -72,11 +72,14 @@ pub fn final_figures(
   date: Date,
   early_end: Date?,
 ) -> Figures {
-  proved require are_milestones_of(milestones, contract)
+  claim if are_milestones_of(milestones, contract) {
+    succeeds
+      == (can_close(contract, date, early_end) and fits_limits(contract, plan, date, early_end))
+  }
 
-  claim succeeds
-    == (can_close(contract, date, early_end) and fits_limits(contract, plan, date, early_end))
-  claim if succeeds { are_final(result, contract, plan, date, early_end) }
+  claim if are_milestones_of(milestones, contract) and succeeds {
+    are_final(result, contract, plan, date, early_end)
+  }
 
   term = contract.term
   driven_km = Km.of(distance_driven(contract, milestones, date, early_end))
@@ -110,9 +113,7 @@ internal fn Closing.still_holds(
   plan: Plan,
   milestones: [Milestone],
 ) -> Bool {
-  proved require are_milestones_of(milestones, contract)
-
-  claim result == is_due(self, contract, plan)
+  claim if are_milestones_of(milestones, contract) { result == is_due(self, contract, plan) }
 
   figures = final_figures(contract, plan, milestones, @date, @ended_early) catch _ { return false }
   figures == @figures
@@ -124,10 +125,13 @@ fn distance_driven(
   date: Date,
   early_end: Date?,
 ) -> Int {
-  proved require are_milestones_of(milestones, contract)
+  claim if are_milestones_of(milestones, contract) {
+    succeeds == can_close(contract, date, early_end)
+  }
 
-  claim succeeds == can_close(contract, date, early_end)
-  claim if succeeds { result == km_driven(contract, date, early_end) }
+  claim if are_milestones_of(milestones, contract) and succeeds {
+    result == km_driven(contract, date, early_end)
+  }
 
   proof projection.order_is_ignored(
     contract.term,

@@ -149,15 +149,28 @@ pub fn Fleet.review(self, date: Date, held: [Text] = []) -> List<Finding>
 
   names.check_held(@contracts, held)
   audit.check_records(@contracts, date)
-  projections = @contracts.map(contract => @check_and_project(contract, date))
   held_cars = Set.of(held)
-  decisions =
-    List.filled_by(@contracts.size, at => decide(@contracts[at], projections[at], held_cars))
+  var decisions = List<Decision>()
+  decisions.reserve(@contracts.size)
+  for at, contract in @contracts {
+    invariant decisions.size == at
+    invariant every i in 0..at {
+      @can_review(@contracts[i])
+        and decisions[i].projected_km == @expected_km(@contracts[i], date)
+        and erases_no_distance(@contracts[i], date, decisions[i].projected_km)
+        and decisions[i] == decide(@contracts[i], decisions[i].projected_km, held_cars)
+    }
+
+    decisions.push(decide(contract, @check_and_project(contract, date), held_cars))
+  }
+
   positions = List.filled_by(@contracts.size, at => position(@contracts[at], decisions[at]))
   offsets = pooling.offsets(positions)
 
   var findings = List<Finding>()
   for at, contract in @contracts {
+    invariant findings.size == at
+
     findings.push(@finding(contract, date, decisions[at], offsets[at].km))
   }
 

@@ -61,9 +61,9 @@ fn Fleet.finding(
   decision: Decision,
   offset_km: SignedKm,
 ) -> Finding {
-  proved require @can_review(contract), is_decided_by_band(contract, decision)
-
-  claim if @plans.get(contract.plan) is some(plan) and fails {
+  claim if is_decided_by_band(contract, decision)
+      and @plans.get(contract.plan) is some(plan)
+      and fails {
     decision.projected_km is some(km)
       and not decision.is_held
       and not is_in_band(contract.band, contract.agreed_km(), km)
@@ -75,15 +75,12 @@ fn Fleet.finding(
       and result.agreed_km == contract.agreed_km()
       and result.closed_on == contract.closing?.date
       and result.held == decision.is_held
+      and result.projected_km == decision.projected_km
   }
 
-  claim if succeeds {
-    result.projected_km == decision.projected_km and follows_band(contract, result)
-  }
-
-  claim if succeeds {
-    @follows_plan(contract, result) and takes_effect_after(date, contract, result)
-  }
+  claim if is_decided_by_band(contract, decision) and succeeds { follows_band(contract, result) }
+  claim if @can_review(contract) and succeeds { @follows_plan(contract, result) }
+  claim if succeeds { takes_effect_after(date, contract, result) }
 
   claim if succeeds and result.repricing is some(repriced) {
     repriced.rewrite.pooled_km == contract.pooled_km() + offset_km

@@ -104,10 +104,11 @@ pub proof fn order_is_ignored(
   date: Date,
   min_days: Int,
 ) {
-  require is_permutation(a, b)
+  claim if is_permutation(a, b) {
+    expected_km(term, a, date, min_days) == expected_km(term, b, date, min_days)
+  }
 
-  claim expected_km(term, a, date, min_days) == expected_km(term, b, date, min_days)
-
+  if not is_permutation(a, b) { return }
   prove last_inside(term, a, date) == last_inside(term, b, date)
   prove first_after(term, a, date) == first_after(term, b, date)
 }

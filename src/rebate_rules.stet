@@ -91,6 +91,14 @@ spec fn is_index_of(places: Map<(Text, Date), Size>, contracts: [Contract]) -> B
     }
 }
 
+// The contract at `at` lists no match yet, and those that the others list are sound.
+pub spec fn is_ready_to_match(contracts: [Contract], at: Size) -> Bool {
+  at < contracts.size
+    and rebates_of(contracts[at]).size == 0
+    and are_distinct(contracts)
+    and are_sound(contracts)
+}
+
 // The contract at `at` is matched with all that it can be, in the list's order. Each of the others
 // gains one match with it, or stays as it was.
 pub spec fn is_matched_up(before: [Contract], after: [Contract], at: Int) -> Bool {

@@ -11,18 +11,23 @@ part rebate_rules, proofs/rebates
 // Matches the contract at `at`, which has just been closed, with each of the others in turn.
 pub fn match_up(edit contracts: List<Contract>, at: Size) {
   spec before = old contracts
+  spec is_ready = is_ready_to_match(before, at)
 
-  proved require at < contracts.size, rebates_of(contracts[at]).size == 0
-  proved require are_distinct(contracts), are_sound(contracts)
-
-  claim are_sound(contracts) and is_matched_up(before, contracts, at)
-  claim only_matches_differ(before[at], contracts[at])
+  claim if is_ready {
+    are_sound(contracts)
+      and is_matched_up(before, contracts, at)
+      and only_matches_differ(before[at], contracts[at])
+  }
 
   for other in 0..contracts.size {
-    invariant contracts.size == before.size and are_sound(contracts)
+    invariant contracts.size == before.size
+    invariant if is_ready { are_sound(contracts) }
     invariant every i in 0..before.size { only_matches_differ(before[i], contracts[i]) }
     invariant every i in other..before.size { i == at or contracts[i] == before[i] }
-    invariant every i in other..before.size { not lists(contracts[at], before[i]) }
+    invariant if is_ready {
+      every i in other..before.size { not lists(contracts[at], before[i]) }
+    }
+
     invariant every i in 0..other {
       i == at or contracts[i] == before[i] or gains_one_match(before[i], contracts[i], before[at])
     }
@@ -37,7 +42,9 @@ pub fn match_up(edit contracts: List<Contract>, at: Size) {
     spec earlier = contracts
     book(edit contracts[at], rebate)
     book(edit contracts[other], counterpart)
-    proof a_new_match_is_sound(earlier, contracts, at, other, rebate, counterpart)
+    prove if is_ready { are_sound(contracts) } by {
+      a_new_match_is_sound(earlier, contracts, at, other, rebate, counterpart)
+    }
   }
 }
 
@@ -96,9 +103,7 @@ fn book(edit contract: Contract, rebate: Rebate) {
 // Fails unless each match is still as it was recorded, on both of its sides. Otherwise its
 // kilometers could be matched again.
 pub fn check(contracts: [Contract]) {
-  proved require are_distinct(contracts)
-
-  claim succeeds == are_sound(contracts)
+  claim if are_distinct(contracts) { succeeds == are_sound(contracts) }
 
   var places = Map<(Text, Date), Size>()
   for at, contract in contracts {
@@ -111,9 +116,9 @@ pub fn check(contracts: [Contract]) {
 }
 
 fn check_closing(contract: Contract, contracts: [Contract], places: Map<(Text, Date), Size>) {
-  proved require are_distinct(contracts), is_index_of(places, contracts)
+  spec is_indexed = are_distinct(contracts) and is_index_of(places, contracts)
 
-  claim succeeds == is_accounted_for(contract, contracts)
+  claim if is_indexed { succeeds == is_accounted_for(contract, contracts) }
 
   closing = contract.closing else return
   matched_km = closing.rebates.sum(rebate => rebate.km)
@@ -124,7 +129,9 @@ fn check_closing(contract: Contract, contracts: [Contract], places: Map<(Text, D
   var rebated: Money = 0
   for done, rebate in closing.rebates {
     invariant rebated.units == cents_of(closing.rebates[..done])
-    invariant every k in 0..done { has_other_side(contract, k, contracts) }
+    invariant if is_indexed {
+      every k in 0..done { has_other_side(contract, k, contracts) }
+    }
 
     place = places.get((rebate.car, rebate.start))
     if place is not some(at) or not agrees(contract, rebate, rebated, contracts[at]) {

@@ -1,6 +1,11 @@
 // The terms that the claims on overlaps and renewals are stated in. None of this runs.
 part of renewals
 
+// Each contract that ended early did so inside its term, and so covers at least a day.
+pub spec fn all_end_in_term(contracts: [Contract]) -> Bool {
+  every contract in contracts { ends_in_term(contract) }
+}
+
 // No car has two contracts for the same day.
 pub spec fn have_no_overlap(contracts: [Contract]) -> Bool {
   every j in 0..contracts.size {

@@ -13,9 +13,7 @@ data Cover { car: Text, start: Date, end: Date }
 
 // Fails if a car has two contracts for the same day.
 pub fn check_overlaps(contracts: [Contract]) {
-  proved require every contract in contracts { ends_in_term(contract) }
-
-  claim succeeds == have_no_overlap(contracts)
+  claim if all_end_in_term(contracts) { succeeds == have_no_overlap(contracts) }
 
   var terms = contracts.map(contract => Cover {
     car: contract.car,
@@ -38,9 +36,9 @@ pub fn check_overlaps(contracts: [Contract]) {
 
 // Fails unless each renewal takes up the odometer where the contract before it left off.
 pub fn check_handovers(contracts: [Contract]) {
-  proved require every contract in contracts { ends_in_term(contract) }
-
-  claim if have_no_overlap(contracts) { succeeds == all_hand_over(contracts) }
+  claim if all_end_in_term(contracts) and have_no_overlap(contracts) {
+    succeeds == all_hand_over(contracts)
+  }
 
   in_order = contracts.sorted_by(contract => (contract.car[..], contract.term.start))
   proof neighbors_are_renewals(contracts, in_order)
@@ -52,9 +50,7 @@ pub fn check_handovers(contracts: [Contract]) {
 }
 
 fn check_handover(earlier: Contract, renewal: Contract) {
-  proved require earlier.term.start <= renewal.term.start
-
-  claim succeeds == hands_over(earlier, renewal)
+  claim if earlier.term.start <= renewal.term.start { succeeds == hands_over(earlier, renewal) }
 
   last_read = earlier.readings.map(reading => reading.date).max() else earlier.term.start
   check_no_late_reading(earlier, renewal, last_read)

@@ -2,7 +2,6 @@
 part of renewals
 
 proof fn neighbors_decide(contracts: [Contract], terms: [Cover]) {
-  require every contract in contracts { ends_in_term(contract) }
   require is_permutation(terms, contracts.map(contract => cover_of(contract)))
   require every j in 0..terms.size {
     every i in 0..j {
@@ -10,9 +9,12 @@ proof fn neighbors_decide(contracts: [Contract], terms: [Cover]) {
     }
   }
 
-  claim have_no_overlap(contracts)
-    == every at in 1..terms.size { not overlap(terms[at - 1], terms[at]) }
+  claim if all_end_in_term(contracts) {
+    have_no_overlap(contracts)
+      == every at in 1..terms.size { not overlap(terms[at - 1], terms[at]) }
+  }
 
+  if not all_end_in_term(contracts) { return }
   unsorted = contracts.map(contract => cover_of(contract))
   permutation_all_pairs(terms, unsorted, (a, b) => not overlap(a, b))
 
@@ -28,7 +30,6 @@ proof fn neighbors_decide(contracts: [Contract], terms: [Cover]) {
 spec fn connects(a: Contract, b: Contract) -> Bool { a.car != b.car or hands_over(a, b) }
 
 proof fn neighbors_are_renewals(contracts: [Contract], in_order: [Contract]) {
-  require every contract in contracts { ends_in_term(contract) }
   require is_permutation(in_order, contracts)
   require every j in 0..in_order.size {
     every i in 0..j {
@@ -36,12 +37,12 @@ proof fn neighbors_are_renewals(contracts: [Contract], in_order: [Contract]) {
     }
   }
 
-  claim if have_no_overlap(contracts) {
+  claim if all_end_in_term(contracts) and have_no_overlap(contracts) {
     all_hand_over(contracts)
       == every at in 1..in_order.size { connects(in_order[at - 1], in_order[at]) }
   }
 
-  if not have_no_overlap(contracts) { return }
+  if not all_end_in_term(contracts) or not have_no_overlap(contracts) { return }
   permutation_all_pairs(in_order, contracts, (a, b) => not overlap(cover_of(a), cover_of(b)))
   prove every j in 0..in_order.size {
     every i in 0..j {

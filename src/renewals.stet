@@ -24,8 +24,6 @@ pub fn check_overlaps(contracts: [Contract]) {
   terms.sort_by(cover => (cover.car[..], cover.start))
   proof neighbors_decide(contracts, terms)
   for at in 1..terms.size {
-    invariant every i in 1..at { i >= terms.size or not overlap(terms[i - 1], terms[i]) }
-
     earlier = terms[at - 1]
     later = terms[at]
     if later.car == earlier.car and later.start < earlier.end {

@@ -13,6 +13,7 @@ There's no open question about the spec.
 8. No distance is offset, and nothing is billed, in a fleet with a blank or padded car or pool.
 9. Nothing is billed or recorded for a held car, and it doesn't keep its pool waiting. The other cars are settled without it, and don't offset against it.
 10. No edit changes a settled price unnoticed, apart from README.md's limit on older files.
+11. A program that imports the library can be proved and released, with no proof, setting or saved file of its own for the library's sake.
 
 ## Other rules
 These are the ones that neither SPEC.md nor README.md gives.

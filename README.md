@@ -114,7 +114,7 @@ Start from [examples/fleet.json](examples/fleet.json). Distances are whole kilom
 **Otherwise, leave a closed contract as it is.** The fleet is refused if an edit changes its figures, or takes one side of a match out of the list or the pool. Contracts that were matched, or offset each other, leave the file together. One with no match may change pools, with its waiting kilometers, so long as both pools still balance.
 
 ## The library
-In another Stet project, run `stet add DIR coop/mileage` with this folder as DIR, and then `import coop/mileage`. [mileage.stet](mileage.stet) lists the types, including the reasons for a refusal. [src/fleet.stet](src/fleet.stet) has the calls, which are `Fleet.review(date, held)`, `Fleet.settle(date, held)`, `Fleet.close(car, date, early_end)` and `Fleet.preview_close`. `held` and `early_end` may be left out. The calls work on plain records with the fields above, take any date, and use no files or clock. [examples/demo.stet](examples/demo.stet) is a whole program that uses them.
+In another Stet project, run `stet add DIR coop/mileage` with this folder as DIR, and then `import coop/mileage`. [mileage.stet](mileage.stet) lists the types, including the reasons for a refusal. [src/fleet.stet](src/fleet.stet) has the calls, which are `Fleet.review(date, held)`, `Fleet.settle(date, held)`, `Fleet.close(car, date, early_end)` and `Fleet.preview_close`. `held` and `early_end` may be left out. The calls work on plain records with the fields above, take any date, and use no files or clock. [examples/demo.stet](examples/demo.stet) is a whole program that uses them. Such a program passes `stet prove` and `stet release` with no proof, setting or saved file for the library's sake.
 
 ## What's proved
 `stet prove` proves the following for every fleet and date, whichever cars are held. The claims are on the library's calls, and in [src/main.stet](src/main.stet). The first seven are about a fleet that isn't refused.
@@ -149,5 +149,6 @@ The proofs are about calls that return, and rely on the standard library's claim
 - A preview gives what the closing would, and a closing lists its rebates in the list's order.
 - A pool's odd kilometer goes to the later car, and the other cars are settled as if the held ones weren't there.
 - An older file is settled just as a new one is, and both ways to renew after a late reading work.
+- A fresh project that imports the library, and makes any of its calls, can be released and has nothing of the library's to prove.
 - The standard library's white space is just Unicode's.
 - Whole terms, with holds, early sales and rebates, agree with a separate month-by-month bookkeeper.
